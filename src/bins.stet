@@ -1,0 +1,40 @@
+// The routes. Any cell that's signed in may use any bin.
+import error
+import json { Json }
+import server/http { Accepted, Reply, Request, Response, SignedIn }
+import server/verbs { Verbs }
+import ./scenes { CupRadius, Layout, Margin, Scene, SceneNumber, Side }
+import ./state { BinId, database }
+
+pub fn add_routes(edit router: http.Router<Text>) {
+  router.with(http.Options { max_body: scenes.max_bytes }, group => {
+    group.write("PUT /bins/:bin/scenes/:number", upload)
+  })
+}
+
+data Declared is http.Query { width: Side, height: Side, margin: Margin, cup_radius: CupRadius = 4 }
+
+data Uploaded is Json { bin: Text, scene: SceneNumber }
+
+fn upload(
+  cell: SignedIn<Text>,
+  request: Request,
+  bin: BinId,
+  number: SceneNumber,
+  declared: Declared,
+  body: http.Body,
+) -> Response {
+  Declared { width, height, margin, cup_radius } = declared
+  layout = Layout { width, height, margin, cup_radius }
+  scene = Frozen.of(
+    Scene.from_upload(number, layout, body.bytes)
+      else fail error.bad_request("the body needs two bytes for each pixel", code: "wrong_size")
+  )
+
+  database.write(request, cell, (state, tx) => {
+    match state.receive(bin, tx.user_id, scene) {
+      :accepted => Accepted(Uploaded { bin, scene: number }).respond()
+      :stale(newest) => fail error.conflict("the bin is at scene {newest}", code: "stale_scene")
+    }
+  })
+}

@@ -1,0 +1,43 @@
+// Scores the depth scenes that picking cells upload, and keeps each bin's ranked grasp points.
+// bins.stet has the routes, and state.stet has the data. NOTES.md lists what must always hold.
+
+import cores
+import settings
+import system
+import server/auth
+import server/config
+import server/http
+import server/saved_state
+import ./bins
+import ./state { database }
+
+fn add_routes(edit router: http.Router<Text>) {
+  bins.add_routes(edit router)
+  router.health("/healthz", () => true)
+}
+
+// CELL_TOKENS lists the cells, as name:token pairs. HOSTS lists the names that the server answers
+// to, and DATA is the folder for its data.
+fn main() {
+  system.private_file_modes()  // so that this machine's other users can't read what it saves
+  host = settings.host("HOST") else "127.0.0.1"
+  port = settings.port("PORT") else 8080
+  cells = config.tokens_from_env("CELL_TOKENS")
+  http_config = http.Config { max_body: 65_536, logged_params: ["bin", "number"] }
+
+  // Check the settings first, since opening the data may upgrade it, and that can't be undone.
+  http_config.validate(host)
+  with saved_state.Store = database.open() {
+    cores.each(config.core_count(port), _ => {
+      http.serve(
+        host,
+        port,
+        http_config,
+        request => auth.by_token(request.bearer(), cells),
+        http.coded_errors,
+        add_routes,
+        store: database.upkeep(),
+      )
+    })
+  }
+}

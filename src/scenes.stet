@@ -1,0 +1,29 @@
+// A depth scene, as a cell captured it.
+import server/store
+
+pub const max_side = 4096
+pub const max_bytes = 16 << 20
+
+// The limit keeps a number exact in JavaScript's JSON.
+pub type SceneNumber = Int where 0 <= it < 1 << 53
+pub type Side = Int where 1 <= it <= max_side
+pub type Margin = Int where 0 <= it <= max_side
+pub type CupRadius = Int where 2 <= it <= 64
+
+// All of these are in pixels. The bin's walls lie within `margin` of the grid's edges.
+pub data Layout { width: Side, height: Side, margin: Margin, cup_radius: CupRadius }
+
+// `depths` has a little-endian 16-bit float for each pixel, row by row.
+pub type Scene {
+  pub readonly number: SceneNumber,
+  pub readonly layout: Layout,
+  pub readonly depths: List<u8>,
+} where depths.size == 2 * layout.width * layout.height
+
+pub Scene is store.Row
+
+// Returns none unless there's exactly one depth for each pixel.
+pub fn Scene.from_upload(number: SceneNumber, layout: Layout, depths: [u8]) -> Scene? {
+  if depths.size != 2 * layout.width * layout.height { return none }
+  Scene { number, layout, depths }
+}
