@@ -26,14 +26,16 @@ fn upload(
 ) -> Response {
   Declared { width, height, margin, cup_radius } = declared
   layout = Layout { width, height, margin, cup_radius }
-  scene = Frozen.of(
-    Scene.from_upload(number, layout, body.bytes)
+  scene = request.compute(() => {
+    parsed = Scene.from_upload(number, layout, body.bytes)
       else fail error.bad_request("the body needs two bytes for each pixel", code: "wrong_size")
-  )
+    Frozen.of(parsed)
+  })
 
   database.write(request, cell, (state, tx) => {
     match state.receive(bin, tx.user_id, scene) {
-      :accepted => Accepted(Uploaded { bin, scene: number }).respond()
+      :accepted | :repeated => Accepted(Uploaded { bin, scene: number }).respond()
+      :number_reused => fail error.conflict("another scene has that number", code: "number_reused")
       :stale(newest) => fail error.conflict("the bin is at scene {newest}", code: "stale_scene")
     }
   })

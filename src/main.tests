@@ -1,6 +1,6 @@
 // These tests run the real server on a simulated network, disk and clock.
 import server/scenarios { Reply, TestClient, anonymous, as_user, kill, start }
-import ./samples { empty_bin }
+import ./samples { empty_bin, scene_of, tiny }
 import ./scenes { Layout, Scene }
 
 with scenarios
@@ -29,6 +29,20 @@ test "an older scene is refused, even from another cell and after a crash" {
     refused = upload(cell("south"), "a", empty_bin(6))
     expect refused.status() == 409 and refused.text_at("error") == "stale_scene"
     expect refused.text_at("message") == "the bin is at scene 7"
+  })
+}
+
+test "an upload may be repeated, but its number can't be used for another scene" {
+  with_server(() => {
+    north = cell("north")
+    for _ in 0..2 { expect upload(north, "a", empty_bin(1)).status() == 202 }
+
+    deeper = scene_of(tiny, (_, _) => 1.5)
+    with_margin = scene_of(Layout { ..tiny, margin: 1 }, (_, _) => 1.0)
+    for other in [deeper, with_margin] {
+      refused = upload(north, "a", other)
+      expect refused.status() == 409 and refused.text_at("error") == "number_reused"
+    }
   })
 }
 

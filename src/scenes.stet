@@ -1,4 +1,5 @@
 // A depth scene, as a cell captured it.
+import sha256
 import server/store
 
 pub const max_side = 4096
@@ -13,11 +14,16 @@ pub type CupRadius = Int where 2 <= it <= 64
 // All of these are in pixels. The bin's walls lie within `margin` of the grid's edges.
 pub data Layout { width: Side, height: Side, margin: Margin, cup_radius: CupRadius }
 
+// A hash of a scene's layout and depths. It tells a retry from another capture with the same
+// number.
+pub type Digest = [u8; 32]
+
 // `depths` has a little-endian 16-bit float for each pixel, row by row.
 pub type Scene {
   pub readonly number: SceneNumber,
   pub readonly layout: Layout,
   pub readonly depths: List<u8>,
+  pub readonly digest: Digest,
 } where depths.size == 2 * layout.width * layout.height
 
 pub Scene is store.Row
@@ -25,5 +31,9 @@ pub Scene is store.Row
 // Returns none unless there's exactly one depth for each pixel.
 pub fn Scene.from_upload(number: SceneNumber, layout: Layout, depths: [u8]) -> Scene? {
   if depths.size != 2 * layout.width * layout.height { return none }
-  Scene { number, layout, depths }
+
+  var hash = sha256.Sha256.new()
+  hash.add("{layout.width} {layout.height} {layout.margin} {layout.cup_radius}\n")
+  hash.add(depths)
+  Scene { number, layout, depths, digest: hash.digest() }
 }

@@ -1,7 +1,7 @@
 // The stored data, and the rules that it follows. Each change is on disk before it's acknowledged.
 import server/saved_state { Tx }
 import server/store
-import ./scenes { Scene, SceneNumber }
+import ./scenes { Digest, Scene, SceneNumber }
 
 pub type BinId = Text where 1 <= it.size <= 200
 
@@ -10,17 +10,22 @@ pub data Bin { cell: Text, scene: Frozen<Scene> }
 // The highest scene number that has been received for this bin.
 pub fn Bin.scene_number(self) -> SceneNumber { @scene.number }
 
+fn Bin.scene_digest(self) -> Digest { @scene.digest }
+
 pub type State { pub readonly bins: store.Table<Text, Bin> = store.Table() }
 pub State is store.Tables
 
 pub const database = saved_state.Database<State>.new()
 
-pub type Receipt = accepted | stale(SceneNumber)
+pub type Receipt = accepted | repeated | number_reused | stale(SceneNumber)
 
 // Makes `scene` the bin's newest, unless the bin has had one with a number that's as high.
 pub fn State.receive(edit self, id: BinId, cell: Str, scene: Frozen<Scene>) -> Receipt {
-  if @bins.get(id) is some(bin) and scene.number <= bin.scene_number() {
-    return :stale(bin.scene_number())
+  if @bins.get(id) is some(bin) {
+    if scene.number < bin.scene_number() { return :stale(bin.scene_number()) }
+    if scene.number == bin.scene_number() {
+      return if scene.digest == bin.scene_digest() { :repeated } else { :number_reused }
+    }
   }
 
   @bins.put(id, Bin { cell, scene })
