@@ -1,4 +1,5 @@
 // A depth scene, as a cell captured it.
+import half { F16 }
 import sha256
 import server/store
 
@@ -36,4 +37,22 @@ pub fn Scene.from_upload(number: SceneNumber, layout: Layout, depths: [u8]) -> S
   hash.add("{layout.width} {layout.height} {layout.margin} {layout.cup_radius}\n")
   hash.add(depths)
   Scene { number, layout, depths, digest: hash.digest() }
+}
+
+// A distance from the camera. The largest 16-bit float is 65,504.
+pub type Micrometers = Int where 0 <= it <= 65_504_000_000
+
+// Returns none if the depth is missing, which cameras report as zero, a negative number, an
+// infinity or a NaN.
+pub inline fn Scene.depth_at(self, row: Int, column: Int) -> Micrometers? {
+  require 0 <= row < @layout.height, 0 <= column < @layout.width
+
+  bits = @depths.load_le16(2 * (row * @layout.width + column))
+  meters = F64(F16.from_bits(bits).to_f32())
+  if meters > 0.0 { (meters * 1e6).to_int(low: 0, high: 65_504_000_000) } else { none }
+}
+
+// How many pixels lie between this one and the margin. It's negative inside the margin.
+pub fn Layout.clearance(self, row: Int, column: Int) -> Int {
+  min(min(row, @height - 1 - row), min(column, @width - 1 - column)) - @margin
 }

@@ -1,0 +1,67 @@
+import ./samples { scene_of }
+
+// The point (20, 20) has full clearance here, and all 24 of its neighbors.
+const roomy = Layout { width: 41, height: 41, margin: 2, cup_radius: 2 }
+
+// These depths are exact as 16-bit floats.
+const floor = 1.0
+const step = 1.0 / 256.0  // 3.906 mm
+
+fn is_near_center(row: Int, column: Int, reach: Int) -> Bool {
+  (row - 20).abs() <= reach and (column - 20).abs() <= reach
+}
+
+// A bin with a cup-sized item at its center.
+fn item_at_depth(meters: F64) -> Scene {
+  scene_of(roomy, (row, column) => if is_near_center(row, column, 2) { meters } else { floor })
+}
+
+// An empty bin, apart from one pixel.
+fn floor_with(pixel: (Int, Int), meters: F64) -> Scene {
+  scene_of(roomy, (row, column) => if (row, column) == pixel { meters } else { floor })
+}
+
+test "height above the neighbors earns up to 500, and a pit earns nothing" {
+  expect score_at(item_at_depth(floor + 0.25), 20, 20) == 500
+  expect score_at(item_at_depth(floor), 20, 20) == 500
+  expect score_at(item_at_depth(floor - 2.0 * step), 20, 20) == 695
+  expect score_at(item_at_depth(floor - 0.25), 20, 20) == 1000
+}
+
+test "each of the 24 neighbors counts alike, and other pixels don't" {
+  reach = each(4, 8, 16)
+  (down, right) = (each(-1, 0, 1), each(-1, 0, 1))
+  if down == 0 and right == 0 { return }
+  expect score_at(floor_with((20 + down * reach, 20 + right * reach), 1.375), 20, 20) == 890
+  expect score_at(floor_with((20 + down * 6, 20 + right * 6), 1.375), 20, 20) == 500
+}
+
+test "clearance from the walls earns up to 200" {
+  scene = item_at_depth(floor)
+  expect [4, 12, 20, 28, 36].map(column => score_at(scene, 20, column)) == [300, 400, 500, 400, 300]
+}
+
+test "the worst pixel under the cup scales the score down" {
+  corner = each((18, 18), (18, 22), (22, 18), (22, 22))
+  expect score_at(floor_with(corner, floor + step), 20, 20) == 305
+  expect score_at(floor_with(corner, floor - step), 20, 20) == 305
+  expect score_at(floor_with(corner, floor + 3.0 * step), 20, 20) == 0
+  expect score_at(floor_with(corner, 0.0), 20, 20) == 0
+}
+
+test "walls and missing depths aren't neighbors" {
+  // The item stands a step above the floor, where that can be seen.
+  scene = scene_of(Layout { ..roomy, margin: 10 }, (row, column) => {
+    if is_near_center(row, column, 2) { return floor - step }
+    if not is_near_center(row, column, 10) { return 0.5 }
+    if row < 20 { 0.0 } else { floor }
+  })
+
+  expect score_at(scene, 20, 20) == 497
+}
+
+test "a point has no score without a depth, or if the cup would touch the margin" {
+  expect score_at(floor_with((20, 20), 0.0), 20, 20) is none
+  (row, column) = each((3, 20), (37, 20), (20, 3), (20, 37), (-1, 20), (20, 41))
+  expect score_at(item_at_depth(floor), row, column) is none
+}
