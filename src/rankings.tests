@@ -1,0 +1,68 @@
+import random
+import ./samples { empty_bin, scene_of, tiny }
+import ./scenes { Layout }
+
+test "the top of an item beats the floor, and its edge is left out" {
+  layout = Layout { width: 41, height: 41, margin: 2, cup_radius: 2 }
+  scene = scene_of(layout, 12, (row, column) => {
+    if 8 <= row <= 12 and 26 <= column <= 30 { 0.9 } else { 1.0 }
+  })
+
+  ranking = rank(scene)
+  expect ranking.scene_number == 12
+  expect ranking.candidates[0] == Candidate { row: 10, column: 28, score: 875 }
+  expect ranking.candidates[1] == Candidate { row: 20, column: 20, score: 500 }
+
+  // 289 points were tried, so the 24 on the item's edge, which score 0, didn't make the list.
+  expect ranking.candidates.size == 256 and ranking.candidates.all(point => point.score >= 300)
+}
+
+test "ties go by row, and then by column" {
+  scene = scene_of(Layout { ..tiny, width: 7, height: 7 }, (_, _) => 1.0)
+  places = rank(scene).candidates.map(point => (point.row, point.column, point.score))
+  expect places == [(2, 2, 300), (2, 4, 300), (4, 2, 300), (4, 4, 300)]
+}
+
+test "a scene with no depths, or no room inside its margin, has an empty ranking" {
+  expect rank(empty_bin(1)).candidates.size == 1
+  expect rank(scene_of(tiny, (_, _) => 0.0)).candidates.is_empty()
+  expect rank(scene_of(Layout { ..tiny, margin: each(1, 4096) }, (_, _) => 1.0)).candidates == []
+  expect rank(scene_of(Layout { ..tiny, width: 1, height: 1 }, (_, _) => 1.0)).candidates == []
+}
+
+// Half floats: zero, minus zero, minus one, infinity and a NaN.
+const missing_depths: [u16; 5] = [0x0000, 0x8000, 0xbc00, 0x7c00, 0x7e00]
+
+// The smallest and the largest half float, and some from 1 m that are a few millimeters apart.
+const present_depths: [u16; 6] = [0x0001, 0x7bff, 0x3c00, 0x3c01, 0x3c03, 0x3c08]
+
+test "a ranking is the best of the points that may be tried, in order" (seed: Int) {
+  var rng = random.new(seed)
+  (width, height, margin, radius) =
+    (1 + rng.below(60), 1 + rng.below(60), rng.below(5), 2 + rng.below(2))
+  var depths = List<u8>()
+  for _ in 0..width * height {
+    depths.put_le16(match rng.below(100) {
+      0..=2 => missing_depths[rng.below(5)]
+      3 => present_depths[rng.below(2)]
+      else => present_depths[2 + rng.below(4)]
+    })
+  }
+
+  layout = Layout { width, height, margin, cup_radius: radius }
+  scene = Scene.from_upload(1, layout, depths) else panic("each pixel has a depth")
+
+  var expected = List<(Int, Int, Int)>()
+  for row in margin + radius..height - margin - radius {
+    for column in margin + radius..width - margin - radius {
+      is_missing = missing_depths.has(depths.load_le16(2 * (row * width + column)))
+      if is_missing or row % radius != 0 or column % radius != 0 { continue }
+      score = scoring.score_at(scene, row, column) else panic("the point has a score")
+      expected.push((-score, row, column))
+    }
+  }
+
+  expected.sort()
+  expected.truncate(256)
+  expect rank(scene).candidates.map(point => (-point.score, point.row, point.column)) == expected
+}
