@@ -4,12 +4,14 @@ import json { Json }
 import server/http { Accepted, Reply, Request, Response, SignedIn }
 import server/verbs { Verbs }
 import ./scenes { CupRadius, Layout, Margin, Scene, SceneNumber, Side }
-import ./state { BinId, database }
+import ./state { BinId, Waiting, database }
 
 pub fn add_routes(edit router: http.Router<Text>) {
   router.with(http.Options { max_body: scenes.max_bytes }, group => {
     group.write("PUT /bins/:bin/scenes/:number", upload)
   })
+
+  router.read("GET /bins/:bin/ranking", show_ranking)
 }
 
 data Declared is http.Query { width: Side, height: Side, margin: Margin, cup_radius: CupRadius = 4 }
@@ -33,10 +35,31 @@ fn upload(
   })
 
   database.write(request, cell, (state, tx) => {
-    match state.receive(bin, tx.user_id, scene) {
+    match state.receive(bin, Waiting { cell: tx.user_id, received_at: tx.now, scene }) {
       :accepted | :repeated => Accepted(Uploaded { bin, scene: number }).respond()
       :number_reused => fail error.conflict("another scene has that number", code: "number_reused")
       :stale(newest) => fail error.conflict("the bin is at scene {newest}", code: "stale_scene")
     }
   })
+}
+
+type Status = scoring | ranked
+data Point { row: Int, column: Int, score: Int }
+data RankingReply is Json { bin: Text, scene: SceneNumber, status: Status, candidates: List<Point> }
+
+fn show_ranking(_: SignedIn<Text>, bin: BinId) -> RankingReply {
+  stored = error.found(database.state().bins.get(bin))
+  scene = stored.scene_number()
+  match stored {
+    :waiting(_) => RankingReply { bin, scene, status: :scoring, candidates: [] }
+    :ranked(ranked) => {
+      candidates = ranked.ranking.candidates.map(it => Point {
+        row: it.row,
+        column: it.column,
+        score: it.score,
+      })
+
+      RankingReply { bin, scene, status: :ranked, candidates }
+    }
+  }
 }

@@ -72,3 +72,13 @@ test "a malformed upload is refused, and doesn't use up its number" {
     }
   })
 }
+
+test "any cell can see that a bin is being scored" {
+  with_server(() => {
+    expect cell("south").get("/bins/a/ranking").status() == 404
+    _ = upload(cell("north"), "a", empty_bin(7))
+    reply = cell("south").get("/bins/a/ranking")
+    expect reply.body == `{"bin":"a","scene":7,"status":"scoring","candidates":[]}`
+    expect anonymous().get("/bins/a/ranking").status() == 401
+  })
+}

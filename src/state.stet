@@ -1,16 +1,32 @@
 // The stored data, and the rules that it follows. Each change is on disk before it's acknowledged.
 import server/saved_state { Tx }
 import server/store
+import ./rankings { Ranking }
 import ./scenes { Digest, Scene, SceneNumber }
 
 pub type BinId = Text where 1 <= it.size <= 200
 
-pub data Bin { cell: Text, scene: Frozen<Scene> }
+// A bin holds its newest scene or that scene's ranking, and never both. So a new scene withdraws
+// the old ranking, whose items may have moved, and a scored scene takes no more room.
+pub type Bin = waiting(Waiting) | ranked(Ranked)
+
+pub data Waiting { cell: Text, received_at: Moment, scene: Frozen<Scene> }
+pub data Ranked { scene_digest: Digest, ranking: Ranking }
 
 // The highest scene number that has been received for this bin.
-pub fn Bin.scene_number(self) -> SceneNumber { @scene.number }
+pub fn Bin.scene_number(self) -> SceneNumber {
+  match self {
+    :waiting(waiting) => waiting.scene.number
+    :ranked(ranked) => ranked.ranking.scene_number
+  }
+}
 
-fn Bin.scene_digest(self) -> Digest { @scene.digest }
+fn Bin.scene_digest(self) -> Digest {
+  match self {
+    :waiting(waiting) => waiting.scene.digest
+    :ranked(ranked) => ranked.scene_digest
+  }
+}
 
 pub type State { pub readonly bins: store.Table<Text, Bin> = store.Table() }
 pub State is store.Tables
@@ -19,8 +35,10 @@ pub const database = saved_state.Database<State>.new()
 
 pub type Receipt = accepted | repeated | number_reused | stale(SceneNumber)
 
-// Makes `scene` the bin's newest, unless the bin has had one with a number that's as high.
-pub fn State.receive(edit self, id: BinId, cell: Str, scene: Frozen<Scene>) -> Receipt {
+// Makes the uploaded scene the bin's newest, unless the bin has had one with a number that's as
+// high.
+pub fn State.receive(edit self, id: BinId, upload: Waiting) -> Receipt {
+  scene = upload.scene
   if @bins.get(id) is some(bin) {
     if scene.number < bin.scene_number() { return :stale(bin.scene_number()) }
     if scene.number == bin.scene_number() {
@@ -28,8 +46,21 @@ pub fn State.receive(edit self, id: BinId, cell: Str, scene: Frozen<Scene>) -> R
     }
   }
 
-  @bins.put(id, Bin { cell, scene })
+  @bins.put(id, :waiting(upload))
   :accepted
+}
+
+// Returns none if the bin has moved on to a newer scene, or has its ranking already.
+pub fn State.waiting_scene(self, id: Str, number: SceneNumber) -> Frozen<Scene>? {
+  :waiting(waiting) = try @bins.get(id) else return none
+  if waiting.scene.number == number { waiting.scene } else { none }
+}
+
+// Stores a finished job's ranking if the bin is still waiting for it, and returns whether it did.
+pub fn State.finish(edit self, id: Str, ranking: Ranking) -> Bool {
+  scene = @waiting_scene(id, ranking.scene_number) else return false
+  @bins.put(id, :ranked(Ranked { scene_digest: scene.digest, ranking }))
+  true
 }
 
 pub State is saved_state.Stored {
@@ -40,10 +71,14 @@ pub State is saved_state.Stored {
     State { bins } = after
 
     moves_forward = bins.all_changes(before.bins, (_, old_bin, new_bin) => {
-      was = old_bin else return true
-      new_bin is some(bin) and bin.scene_number() > was.scene_number()
+      bin = new_bin else return false
+      was = old_bin else return bin is :waiting(_)
+      match bin {
+        :waiting(_) => bin.scene_number() > was.scene_number()
+        :ranked(_) => was is :waiting(_) and bin.scene_number() == was.scene_number()
+      }
     })
 
-    tx.guard_rule("a bin only moves on to a newer scene", moves_forward)
+    tx.guard_rule("a bin only moves on to a newer scene, or to its scene's ranking", moves_forward)
   }
 }

@@ -1,7 +1,19 @@
+import ./rankings { rank }
 import ./samples { empty_bin }
 
+fn sent_by(cell: Str, number: SceneNumber) -> Waiting {
+  Waiting { cell, received_at: Moment.epoch(), scene: Frozen.of(empty_bin(number)) }
+}
+
 fn upload(edit state: State, id: BinId, number: SceneNumber) -> Receipt {
-  state.receive(id, "north", Frozen.of(empty_bin(number)))
+  state.receive(id, sent_by("north", number))
+}
+
+fn waiting_bin(number: SceneNumber) -> Bin { :waiting(sent_by("north", number)) }
+
+fn ranked_bin(number: SceneNumber) -> Bin {
+  scene = empty_bin(number)
+  :ranked(Ranked { scene_digest: scene.digest, ranking: rank(scene) })
 }
 
 test "a bin takes only higher scene numbers, whatever other bins have had" {
@@ -13,22 +25,44 @@ test "a bin takes only higher scene numbers, whatever other bins have had" {
   expect state.bins.get("a")?.scene_number() == 9
 }
 
+test "a job's result is thrown away, whether it ends before or after a newer scene's job" {
+  var state = State {}
+  for number in [1, 2] { _ = upload(edit state, "a", number) }
+  expect not state.finish("a", rank(empty_bin(1)))
+  expect state.bins.get("a") == waiting_bin(2)
+
+  expect state.finish("a", rank(empty_bin(2)))
+  expect not state.finish("a", rank(empty_bin(1)))
+  expect state.bins.get("a") == ranked_bin(2)
+}
+
+test "a repeated upload keeps the ranking, and a newer scene withdraws it" {
+  var state = State {}
+  _ = upload(edit state, "a", 1)
+  expect state.finish("a", rank(empty_bin(1)))
+  expect upload(edit state, "a", 1) == :repeated and state.bins.get("a") == ranked_bin(1)
+  expect upload(edit state, "a", 2) == :accepted and state.bins.get("a") == waiting_bin(2)
+}
+
 // The routes never break `State.rules`, so only these tests would notice if it were weakened.
-fn is_allowed(was: Bin, next: Bin?) -> Bool {
+fn is_allowed(was: Bin?, next: Bin?) -> Bool {
   var before = State {}
-  before.bins.put("a", was)
+  if was is some(bin) { before.bins.put("a", bin) }
   var after = copy before, tx = saved_state.fake_tx("north", Moment.epoch())
   if next is some(bin) { after.bins.put("a", bin) } else { after.bins.remove("a") }
   saved_state.run_rules(before, after, edit tx)
   tx.broken_rule is none
 }
 
-fn waiting_bin(number: SceneNumber) -> Bin {
-  Bin { cell: "north", scene: Frozen.of(empty_bin(number)) }
+test "no change takes a bin back to an older scene, or forgets it" {
+  was = each(waiting_bin(5), ranked_bin(5))
+  expect is_allowed(was, waiting_bin(6))
+  expect not is_allowed(was, waiting_bin(4))
+  expect not is_allowed(was, :waiting(sent_by("south", 5)))
+  expect not is_allowed(was, none)
 }
 
-test "no change takes a bin back to an older scene, or forgets it" {
-  expect is_allowed(waiting_bin(5), waiting_bin(6))
-  expect not is_allowed(waiting_bin(5), waiting_bin(4))
-  expect not is_allowed(waiting_bin(5), none)
+test "no change stores a ranking, except for the scene that's waiting" {
+  expect is_allowed(waiting_bin(5), ranked_bin(5))
+  expect not is_allowed(each(waiting_bin(5), ranked_bin(5), none), ranked_bin(each(4, 6)))
 }
