@@ -1,33 +1,38 @@
 // Scores the depth scenes that picking cells upload, and keeps each bin's ranked grasp points.
-// bins.stet has the routes, and state.stet has the data. NOTES.md lists what must always hold.
+// bins.stet has the routes, state.stet the data, and workers.stet the background jobs, which call
+// rankings.stet and scoring.stet. NOTES.md lists what must always hold.
 
 import cores
+import error
 import settings
 import system
 import server/auth
 import server/config
 import server/http
 import server/saved_state
+import server/work_queue
 import ./bins
+import ./rankings { Ranking }
+import ./scenes { Scene }
 import ./state { database }
+import ./workers
 
-fn add_routes(edit router: http.Router<Text>) {
-  bins.add_routes(edit router)
-  router.health("/healthz", () => true)
-}
+// CELL_TOKENS lists the cells, as name:token pairs, and WORKERS is how many scenes are scored at
+// once. HOSTS lists the names that the server answers to, and DATA is the folder for its data.
+fn main() { serve(workers.rank_on_helper_thread) }
 
-// CELL_TOKENS lists the cells, as name:token pairs. HOSTS lists the names that the server answers
-// to, and DATA is the folder for its data.
-fn main() {
+// `rank` is a parameter so that tests can make scoring take simulated time, or fail.
+pub fn serve(rank: concurrent fn(Frozen<Scene>) -> Ranking fails error.Error) {
   system.private_file_modes()  // so that this machine's other users can't read what it saves
   host = settings.host("HOST") else "127.0.0.1"
   port = settings.port("PORT") else 8080
   cells = config.tokens_from_env("CELL_TOKENS")
+  worker_count = settings.int("WORKERS", 1, 1024) else cores.count()
   http_config = http.Config { max_body: 65_536, logged_params: ["bin", "number"] }
 
   // Check the settings first, since opening the data may upgrade it, and that can't be undone.
   http_config.validate(host)
-  with saved_state.Store = database.open() {
+  with saved_state.Store = database.open(), workers.Jobs = work_queue.new(workers.queue_capacity) {
     cores.each(config.core_count(port), _ => {
       http.serve(
         host,
@@ -35,7 +40,12 @@ fn main() {
         http_config,
         request => auth.by_token(request.bearer(), cells),
         http.coded_errors,
-        add_routes,
+        router => {
+          bins.add_routes(edit router)
+          router.health("/healthz", () => true)
+          router.background(() => workers.feed_queue())
+          router.background(() => workers.run(worker_count, rank))
+        },
         store: database.upkeep(),
       )
     })

@@ -1,23 +1,15 @@
 // These tests run the real server on a simulated network, disk and clock.
-import server/scenarios { Reply, TestClient, anonymous, as_user, kill, start }
+import tasks
+import server/scenarios {
+  Reply, TestClient, anonymous, as_user, becomes_true, kill, power_loss, start, wait,
+}
+import ./clients { cell, cell_tokens, is_ranked, upload }
 import ./samples { empty_bin, scene_of, tiny }
-import ./scenes { Layout, Scene }
+import ./scenes { Layout, Scene, SceneNumber }
 
 with scenarios
 
-const cell_tokens = "CELL_TOKENS=north:north-[REDACTED],south:south-[REDACTED]"
-
 fn with_server(scenario: fn()) { scenarios.run(main, settings: [cell_tokens], scenario) }
-
-fn cell(name: Str) -> TestClient {
-  as_user(name).with_header("authorization", "Bearer {name}-[REDACTED]")
-}
-
-fn upload(client: TestClient, bin: Str, scene: Scene) -> Reply {
-  Layout { width, height, margin, cup_radius } = scene.layout
-  query = "width={width}&height={height}&margin={margin}&cup_radius={cup_radius}"
-  client.call_with_bytes("PUT", "/bins/{bin}/scenes/{scene.number}?{query}", scene.depths)
-}
 
 test "an older scene is refused, even from another cell and after a crash" {
   with_server(() => {
@@ -73,12 +65,77 @@ test "a malformed upload is refused, and doesn't use up its number" {
   })
 }
 
-test "any cell can see that a bin is being scored" {
+test "an uploaded scene is ranked at once, and any cell can fetch that after a power loss" {
   with_server(() => {
     expect cell("south").get("/bins/a/ranking").status() == 404
-    _ = upload(cell("north"), "a", empty_bin(7))
-    reply = cell("south").get("/bins/a/ranking")
-    expect reply.body == `{"bin":"a","scene":7,"status":"scoring","candidates":[]}`
+    scene =
+      scene_of(Layout { ..tiny, width: 7 }, 3, (_, column) => if column == 6 { 0.0 } else { 1.0 })
+    _ = upload(cell("north"), "a", scene)
+    expect becomes_true(100ms, () => is_ranked("a", 3))
+
+    power_loss()
+    start([])
+    expect cell("south").get("/bins/a/ranking").body
+      == `{"bin":"a","scene":3,"status":"ranked",`
+        + `"candidates":[{"row":2,"column":2,"score":300},{"row":2,"column":4,"score":0}]}`
     expect anonymous().get("/bins/a/ranking").status() == 401
+  })
+}
+
+test "a scene that has no cup radius gets 4" {
+  with_server(() => {
+    scene = scene_of(Layout { ..tiny, width: 9, height: 9 }, (_, _) => 1.0)
+    path = "/bins/a/scenes/1?width=9&height=9&margin=0"
+    _ = cell("north").call_with_bytes("PUT", path, scene.depths)
+    expect becomes_true(1s, () => is_ranked("a", 1))
+    expect cell("north").get("/bins/a/ranking").json_at("candidates")
+      == `[{"row":4,"column":4,"score":300}]`
+  })
+}
+
+// The one candidate that scores above zero is at column 2 × `number`, so a ranking shows which
+// scene it really came from.
+fn marked_scene(number: SceneNumber) -> Scene {
+  scene_of(Layout { ..tiny, width: 11 }, number, (_, column) => {
+    if (column - 2 * number).abs() <= 2 { 1.0 } else { 0.0 }
+  })
+}
+
+fn has_marked_ranking(bin: Str, number: SceneNumber) -> Bool {
+  is_ranked(bin, number)
+    and cell("north").get("/bins/{bin}/ranking").int_at("candidates.0.column") == 2 * number
+}
+
+// With `only: []` there are no faults, and just the order of the server's tasks changes.
+test "when cells race to upload one bin, the highest scene's ranking wins" {
+  with_server(() => {
+    simulate(only: [], () => {
+      uploads = [("north", 2), ("south", 4), ("north", 1), ("south", 3)]
+      _ = tasks.map(uploads, ((name, number)) => upload(cell(name), "a", marked_scene(number)))
+      wait(1s)
+    })
+
+    expect has_marked_ranking("a", 4)
+  })
+}
+
+// Each run has a different fault: a crash, a power loss, a full disk or a failed sync.
+test "whatever fails, an accepted scene is ranked unless a newer one is" {
+  with_server(() => {
+    replies = simulate(() => {
+      sent = tasks.map_index(2, i => upload(cell("north"), "a", marked_scene(i + 1)))
+      wait(100ms)
+      sent
+    })
+
+    if replies[1].end is :status(202) {
+      expect becomes_true(1m, () => has_marked_ranking("a", 2))
+    } else if replies[0].end is :status(202) {
+      expect becomes_true(1m, () => has_marked_ranking("a", 1) or has_marked_ranking("a", 2))
+    }
+
+    // A cell that got no answer sends its scene again.
+    expect upload(cell("north"), "a", marked_scene(2)).status() == 202
+    expect becomes_true(1m, () => has_marked_ranking("a", 2))
   })
 }

@@ -28,7 +28,18 @@ fn Bin.scene_digest(self) -> Digest {
   }
 }
 
-pub type State { pub readonly bins: store.Table<Text, Bin> = store.Table() }
+pub data BinIndexes { waiting_since: store.Index<Moment> }
+
+BinIndexes is store.Indexes<Text, Bin> {
+  fn add_keys(edit self, _id: Text, bin: Bin) {
+    if bin is :waiting(waiting) { @waiting_since.add(waiting.received_at) }
+  }
+}
+
+pub type State {
+  pub readonly bins: store.Table<Text, Bin, store.InMemory, BinIndexes> = store.Table(),
+}
+
 pub State is store.Tables
 
 pub const database = saved_state.Database<State>.new()
@@ -48,6 +59,19 @@ pub fn State.receive(edit self, id: BinId, upload: Waiting) -> Receipt {
 
   @bins.put(id, :waiting(upload))
   :accepted
+}
+
+pub data Job { cell: Text, bin: Text, scene_number: SceneNumber }
+
+// A job for each scene that has no ranking yet, oldest first.
+pub fn State.waiting_jobs(self) -> List<Job> {
+  var jobs = List<Job>()
+  for row in @bins.all_by(it => it.waiting_since) {
+    :waiting(waiting) = row.value() else panic("only waiting bins are in this index")
+    jobs.push(Job { cell: waiting.cell, bin: row.key(), scene_number: waiting.scene.number })
+  }
+
+  jobs
 }
 
 // Returns none if the bin has moved on to a newer scene, or has its ranking already.

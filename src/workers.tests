@@ -1,0 +1,106 @@
+// These run the real server, but with scoring that takes simulated time or fails.
+import sim
+import server/scenarios {
+  becomes_true, checkpoint, consistently, kill, set_disk_fault, start, wait,
+}
+import ./clients { cell, cell_tokens, is_ranked, upload }
+import ./main { serve }
+import ./samples { empty_bin }
+
+with scenarios
+
+// Scene number n takes n seconds, except that those from 100 up take none. Scene 0 panics in the
+// server's first five seconds. A restart only gets new background tasks if this is named `main`.
+fn main() {
+  started = Clock.now()
+  serve(scene => {
+    Log.line("scoring scene {scene.number}")
+    if scene.number == 0 and Clock.now() < started + 5s { panic("the test's scorer is broken") }
+    if scene.number < 100 { _ = tasks.sleep(1s * scene.number) }
+    rankings.rank(scene)
+  })
+}
+
+fn with_workers(count: Int, scenario: fn()) {
+  scenarios.run(main, settings: [cell_tokens, "WORKERS={count}"], scenario)
+}
+
+test "a job that ends while a newer scene is being scored stores nothing" {
+  with_workers(2, () => {
+    since = checkpoint()
+    _ = upload(cell("north"), "a", empty_bin(2))
+    wait(1s)
+    _ = upload(cell("north"), "a", empty_bin(5))
+    wait(2s)
+    expect since.was_logged("discarded a ranking of scene 2")
+    reply = cell("south").get("/bins/a/ranking")
+    expect reply.body == `{"bin":"a","scene":5,"status":"scoring","candidates":[]}`
+    expect becomes_true(4s, () => is_ranked("a", 5))
+  })
+}
+
+test "a job that ends after a newer scene's job doesn't replace its ranking" {
+  with_workers(2, () => {
+    since = checkpoint()
+    _ = upload(cell("north"), "a", empty_bin(3))
+    wait(1s)
+    _ = upload(cell("south"), "a", empty_bin(100))
+    expect becomes_true(100ms, () => is_ranked("a", 100))
+    expect consistently(4s, () => is_ranked("a", 100))
+    expect since.was_logged("discarded a ranking of scene 3")
+  })
+}
+
+test "a scene that's replaced before its turn is never scored" {
+  with_workers(1, () => {
+    since = checkpoint()
+    for (bin, number) in [("busy", 3), ("a", 1), ("a", 2)] {
+      _ = upload(cell("north"), bin, empty_bin(number))
+      wait(100ms)
+    }
+
+    expect becomes_true(6s, () => is_ranked("a", 2))
+    expect since.was_logged("scoring scene 2") and not since.was_logged("scoring scene 1")
+  })
+}
+
+// In order of arrival, the south cell would wait ten seconds.
+test "one cell's backlog doesn't hold up another, even after a crash" {
+  with_workers(2, () => {
+    for i in 0..20 {
+      expect upload(cell("north"), "n{i}", empty_bin(1)).status() == 202
+    }
+
+    _ = upload(cell("south"), "s", empty_bin(1))
+    if each(false, true) {
+      kill()
+      start([])
+    }
+
+    expect becomes_true(3s, () => is_ranked("s", 1))
+    expect not is_ranked("n19", 1)
+    wait(10s)
+    for i in 0..20 { expect is_ranked("n{i}", 1) }
+  })
+}
+
+test "a ranking that can't be saved is worked out again" {
+  with_workers(1, () => {
+    _ = upload(cell("north"), "a", empty_bin(1))
+    set_disk_fault(:full)
+    wait(5s)
+    set_disk_fault(:ok)
+    expect becomes_true(10s, () => is_ranked("a", 1))
+  })
+}
+
+test "a job that panics holds up no other, and is tried again" {
+  sim.allow_panics(1)
+  with_workers(1, () => {
+    _ = upload(cell("north"), "a", empty_bin(0))
+    _ = upload(cell("north"), "b", empty_bin(100))
+    expect becomes_true(1s, () => is_ranked("b", 100))
+    expect not is_ranked("a", 0)
+    expect becomes_true(12s, () => is_ranked("a", 0))
+  })
+}
