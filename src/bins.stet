@@ -2,6 +2,7 @@
 import error
 import json { Json }
 import server/http { Accepted, Reply, Request, Response, SignedIn }
+import server/updates
 import server/verbs { Verbs }
 import ./scenes { CupRadius, Layout, Margin, Scene, SceneNumber, Side }
 import ./state { BinId, Waiting, database }
@@ -12,6 +13,7 @@ pub fn add_routes(edit router: http.Router<Text>) {
   })
 
   router.read("GET /bins/:bin/ranking", show_ranking)
+  router.stream("GET /bins/:bin/events", watch_ranking)
 }
 
 data Declared is http.Query { width: Side, height: Side, margin: Margin, cup_radius: CupRadius = 4 }
@@ -62,4 +64,13 @@ fn show_ranking(_: SignedIn<Text>, bin: BinId) -> RankingReply {
       RankingReply { bin, scene, status: :ranked, candidates }
     }
   }
+}
+
+// A controller may start listening before the bin's first scene. A bin never returns to an earlier
+// number and status, so no change can be undone between two looks and go unreported.
+fn watch_ranking(cell: SignedIn<Text>, edit out: http.Stream, bin: BinId, request: Request) {
+  updates.notify_on_change(request, cell.id, edit out, () => {
+    progress = database.state().bins.read(bin, it => (it.scene_number(), it is :ranked(_)))
+    some(progress)  // A plain none would end the stream.
+  })
 }

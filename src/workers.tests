@@ -1,7 +1,7 @@
 // These run the real server, but with scoring that takes simulated time or fails.
 import sim
 import server/scenarios {
-  becomes_true, checkpoint, consistently, kill, set_disk_fault, start, wait,
+  anonymous, becomes_true, checkpoint, consistently, kill, set_disk_fault, start, wait,
 }
 import ./clients { cell, cell_tokens, is_ranked, upload }
 import ./main { serve }
@@ -102,5 +102,24 @@ test "a job that panics holds up no other, and is tried again" {
     expect becomes_true(1s, () => is_ranked("b", 100))
     expect not is_ranked("a", 0)
     expect becomes_true(12s, () => is_ranked("a", 0))
+  })
+}
+
+test "a controller is told when its bin's ranking is stored or withdrawn, and at no other time" {
+  with_workers(2, () => {
+    expect anonymous().stream("/bins/a/events").response.status() == 401
+    live = cell("south").stream("/bins/a/events")
+    expect live.next(200ms).header("event") == "changed"
+
+    for number in [1, 2] {
+      _ = upload(cell("north"), "a", empty_bin(number))
+      expect live.read_for(200ms).size == 1 and not is_ranked("a", number)
+      expect live.read_for(1s * number).size == 1 and is_ranked("a", number)
+    }
+
+    _ = upload(cell("north"), "a", empty_bin(2))
+    _ = upload(cell("north"), "a", empty_bin(1))
+    _ = upload(cell("north"), "b", empty_bin(1))
+    expect live.read_for(5s).is_empty()
   })
 }
