@@ -41,6 +41,8 @@ fn upload(
       :accepted | :repeated => Accepted(Uploaded { bin, scene: number }).respond()
       :number_reused => fail error.conflict("another scene has that number", code: "number_reused")
       :stale(newest) => fail error.conflict("the bin is at scene {newest}", code: "stale_scene")
+      :backlog_full =>
+        fail error.new(429, "this cell has too many scenes waiting", code: "backlog_full")
     }
   })
 }

@@ -4,6 +4,9 @@ import server/store
 import ./rankings { Ranking }
 import ./scenes { Digest, Scene, SceneNumber }
 
+// Waiting scenes are in memory, so one cell mustn't be able to fill it.
+pub const max_waiting_per_cell = 32
+
 pub type BinId = Text where 1 <= it.size <= 200
 
 // A bin holds its newest scene or that scene's ranking, and never both. So a new scene withdraws
@@ -28,11 +31,13 @@ fn Bin.scene_digest(self) -> Digest {
   }
 }
 
-pub data BinIndexes { waiting_since: store.Index<Moment> }
+pub data BinIndexes { waiting_since: store.Index<Moment>, waiting_for: store.Index<Text> }
 
 BinIndexes is store.Indexes<Text, Bin> {
   fn add_keys(edit self, _id: Text, bin: Bin) {
-    if bin is :waiting(waiting) { @waiting_since.add(waiting.received_at) }
+    :waiting(waiting) = bin else return
+    @waiting_since.add(waiting.received_at)
+    @waiting_for.add(waiting.cell)
   }
 }
 
@@ -44,7 +49,7 @@ pub State is store.Tables
 
 pub const database = saved_state.Database<State>.new()
 
-pub type Receipt = accepted | repeated | number_reused | stale(SceneNumber)
+pub type Receipt = accepted | repeated | number_reused | stale(SceneNumber) | backlog_full
 
 // Makes the uploaded scene the bin's newest, unless the bin has had one with a number that's as
 // high.
@@ -57,8 +62,15 @@ pub fn State.receive(edit self, id: BinId, upload: Waiting) -> Receipt {
     }
   }
 
+  if not @has_room(id, upload.cell) { return :backlog_full }
   @bins.put(id, :waiting(upload))
   :accepted
+}
+
+// A cell that's at its limit may still replace a scene of its own, which takes no extra place.
+fn State.has_room(self, id: Str, cell: Str) -> Bool {
+  replaces_own = @bins.get(id) is some(:waiting(waiting)) and waiting.cell == cell
+  replaces_own or @bins.count_by(it => it.waiting_for, cell) < max_waiting_per_cell
 }
 
 pub data Job { cell: Text, bin: Text, scene_number: SceneNumber }

@@ -123,3 +123,23 @@ test "a controller is told when its bin's ranking is stored or withdrawn, and at
     expect live.read_for(5s).is_empty()
   })
 }
+
+test "a cell may have 32 scenes waiting, which doesn't limit other cells" {
+  with_workers(1, () => {
+    (north, south) = (cell("north"), cell("south"))
+    replies = tasks.map_index(40, i => upload(north, "n{i}", empty_bin(5)))
+    expect replies.count(reply => reply.status() == 202) == 32
+    expect replies.count(reply => reply.status() == 429 and reply.contains("backlog_full")) == 8
+
+    expect upload(south, "s", empty_bin(5)).status() == 202
+    expect upload(north, "s", empty_bin(6)).status() == 429
+
+    // It can repeat or replace its own, and add another once one is done.
+    own = replies.find_where(reply => reply.status() == 202) else panic("32 were accepted")
+    for number in [5, 6] {
+      expect upload(north, "n{own}", empty_bin(number)).status() == 202
+    }
+
+    expect becomes_true(20s, () => upload(north, "extra", empty_bin(1)).status() == 202)
+  })
+}
