@@ -1,0 +1,94 @@
+// Runs the built server on the largest scenes, with real sockets, threads and files.
+//
+// It starts in an empty folder, with the program's path in PROGRAM, a free port in PORT, and its
+// address in URL.
+import exec
+import half { F16 }
+import json { Json }
+import settings
+import tasks
+import web
+
+data Point is Json { row: Int, column: Int, score: Int }
+data Ranking is Json { scene: Int, status: Text, candidates: List<Point> }
+
+const width = 4096
+const height = 2048
+const token: Literal = "north-0123456789abcdef"
+
+// Starts the server, and waits until it says that it's ready.
+fn start() -> exec.Child {
+  program = settings.program("PROGRAM") else panic("PROGRAM isn't set")
+  options = exec.Start {
+    output: :pipe,
+    error: :inherit,
+    settings: [exec.EnvVar { name: "CELL_TOKENS", value: "north:{token}" }],
+    overrides: exec.any_environment(),
+  }
+
+  :started(server) = exec.start(program, options) else panic("the server didn't start")
+  if Exec.stream(server, :output)?.next() is none { panic("the server didn't start") }
+  server
+}
+
+// A floor at 1 m, with an item that only just fits the cup, centered at row 1024 and `item_column`.
+fn depths_with_item(item_column: Int, radius: Int) -> List<u8> {
+  (floor, top) = (F16.from_f64(1.0).bits(), F16.from_f64(0.9).bits())
+  var depths = List<u8>()
+  for row in 0..height {
+    for column in 0..width {
+      is_on_item = (row - 1024).abs() <= radius and (column - item_column).abs() <= radius
+      depths.put_le16(if is_on_item { top } else { floor })
+    }
+  }
+
+  depths
+}
+
+fn upload(api: web.Client, number: Int, radius: Int, depths: [u8]) -> Int? {
+  path: Url =
+    "/bins/big/scenes/{number}?width={width}&height={height}&margin=16&cup_radius={radius}"
+  request = web.Request { method: "PUT", body: :bytes("application/octet-stream", depths) }
+  api.send(path, request).status().map(status => Int(status))
+}
+
+fn expect_item_first(api: web.Client, number: Int, item_column: Int) {
+  for _ in 0..1200 {
+    ranking = api.get_json<Ranking>("/bins/big/ranking")
+    if ranking.scene != number { panic("the bin isn't at its newest scene") }
+    if ranking.status == "ranked" {
+      if ranking.candidates.size != 256 { panic("the ranking isn't full") }
+      best = Point { row: 1024, column: item_column, score: 1000 }
+      if ranking.candidates[0] != best { panic("the item isn't first") }
+      return
+    }
+
+    _ = tasks.sleep(50ms)
+  }
+
+  panic("the scene wasn't ranked within a minute")
+}
+
+fn main() {
+  url = settings.url("URL") else panic("URL isn't set")
+  api = web.Client { site: web.site(url), auth: web.bearer_from_secret(token, url) }
+  var server = start()
+
+  // The smallest cup is the most work, so the second scene arrives while the first is scored.
+  (first, second) = (depths_with_item(1024, 2), depths_with_item(2048, 2))
+  if upload(api, 1, 2, first) != 202 or upload(api, 2, 2, second) != 202 { panic("not accepted") }
+  expect_item_first(api, 2, 2048)
+
+  // A scene is on the disk once it's accepted.
+  if upload(api, 3, 64, depths_with_item(3072, 64)) != 202 { panic("not accepted") }
+  _ = exec.stop(server, :kill, 0s)
+  server = start()
+  expect_item_first(api, 3, 3072)
+
+  // A shutdown doesn't lose the job that it interrupts.
+  if upload(api, 4, 2, first) != 202 { panic("not accepted") }
+  if exec.stop(server, :term, 30s) is not :exited(0) { panic("the server didn't stop cleanly") }
+  server = start()
+  expect_item_first(api, 4, 1024)
+  _ = exec.stop(server, :term, 30s)
+}
