@@ -17,10 +17,39 @@ pub type Ranking {
   pub readonly scene_number: SceneNumber,
   pub readonly candidates: List<Candidate>,
 }
+  // It's sorted by score, highest first, and then by row and by column.
+  claim every i in 1..@candidates.size {
+    (earlier, later) = (@candidates[i - 1], @candidates[i])
+    (-earlier.score, earlier.row, earlier.column) <= (-later.score, later.row, later.column)
+  }
 
 pub Ranking is store.Row
 
+// Whether this is one of the points that are tried, with its own score.
+spec fn is_candidate(scene: Scene, point: Candidate) -> Bool {
+  point.row % scene.layout.cup_radius == 0
+    and point.column % scene.layout.cup_radius == 0
+    and scoring.can_hold_cup(scene, point.row, point.column)
+    and scoring.score_at(scene, point.row, point.column) == point.score
+}
+
 pub fn rank(scene: Scene) -> Ranking {
+  claim result.scene_number == scene.number
+  claim every point in result.candidates { is_candidate(scene, point) }
+  claim every point in result.candidates {
+    scene.has_depth(point.row, point.column)
+      and scene.layout.is_clear_of(scene.layout.margin, point.row, point.column)
+      and 0 <= point.score <= 1000
+  }
+
+  // A cell is never told that there's nothing to pick while there is, or sent to a worse point
+  // because a better one was left out.
+  claim every point: Candidate {
+    if is_candidate(scene, point) and not result.candidates.has(point) {
+      result.candidates.size == 256 and result.candidates[255].score >= point.score
+    }
+  }
+
   var candidates = find_candidates(scene)
   candidates.sort_with((a, b) => a.outranks(b))
 
@@ -31,13 +60,43 @@ pub fn rank(scene: Scene) -> Ranking {
 // Tries the points whose row and column are multiples of the cup's radius. So a larger cup has more
 // pixels under it but fewer points, and the work stays in step with the scene's size.
 fn find_candidates(scene: Scene) -> List<Candidate> {
-  spacing = scene.layout.cup_radius
+  claim every point in result { is_candidate(scene, point) }
+  claim every point: Candidate {
+    if is_candidate(scene, point) { result.has(point) }
+  }
+
   var found = List<Candidate>()
-  for row in 0..scene.layout.height by spacing {
-    for column in 0..scene.layout.width by spacing {
-      score = scoring.score_at(scene, row, column) else continue
-      found.push(Candidate { row, column, score })
+  for row in 0..scene.layout.height {
+    invariant every point in found { is_candidate(scene, point) }
+    invariant every point: Candidate {
+      if is_candidate(scene, point) and point.row < row { found.has(point) }
     }
+
+    if row % scene.layout.cup_radius == 0 { found.append(candidates_in_row(scene, row)) }
+  }
+
+  found
+}
+
+fn candidates_in_row(scene: Scene, row: Int) -> List<Candidate> {
+  require row % scene.layout.cup_radius == 0
+  claim every point in result { is_candidate(scene, point) }
+  claim every point: Candidate {
+    if is_candidate(scene, point) and point.row == row { result.has(point) }
+  }
+
+  var found = List<Candidate>()
+  for column in 0..scene.layout.width {
+    invariant every point in found { is_candidate(scene, point) }
+    invariant every point: Candidate {
+      if is_candidate(scene, point) and point.row == row and point.column < column {
+        found.has(point)
+      }
+    }
+
+    if column % scene.layout.cup_radius != 0 { continue }
+    score = scoring.score_at(scene, row, column) else continue
+    found.push(Candidate { row, column, score })
   }
 
   found

@@ -31,6 +31,11 @@ pub Scene is store.Row
 
 // Returns none unless there's exactly one depth for each pixel.
 pub fn Scene.from_upload(number: SceneNumber, layout: Layout, depths: [u8]) -> Scene? {
+  claim (result is not none) == (depths.size == 2 * layout.width * layout.height)
+  claim if result is some(scene) {
+    scene.number == number and scene.layout == layout and scene.depths == depths
+  }
+
   if depths.size != 2 * layout.width * layout.height { return none }
 
   var hash = sha256.Sha256.new()
@@ -42,17 +47,33 @@ pub fn Scene.from_upload(number: SceneNumber, layout: Layout, depths: [u8]) -> S
 // A distance from the camera. The largest 16-bit float is 65,504.
 pub type Micrometers = Int where 0 <= it <= 65_504_000_000
 
+const infinity_bits = 0x7c00  // The patterns above it are NaNs or have a minus sign.
+
 // Returns none if the depth is missing, which cameras report as zero, a negative number, an
 // infinity or a NaN.
 pub inline fn Scene.depth_at(self, row: Int, column: Int) -> Micrometers? {
   require 0 <= row < @layout.height, 0 <= column < @layout.width
+  claim (result is not none) == @has_depth(row, column)
 
   bits = @depths.load_le16(2 * (row * @layout.width + column))
-  meters = F64(F16.from_bits(bits).to_f32())
-  if meters > 0.0 { (meters * 1e6).to_int(low: 0, high: 65_504_000_000) } else { none }
+  if bits == 0 or bits >= infinity_bits { return none }
+
+  micrometers = F64(F16.from_bits(bits).to_f32()) * 1e6
+  micrometers.to_int(low: 0, high: 65_504_000_000) else panic("a finite depth is in range")
 }
 
 // How many pixels lie between this one and the margin. It's negative inside the margin.
 pub fn Layout.clearance(self, row: Int, column: Int) -> Int {
   min(min(row, @height - 1 - row), min(column, @width - 1 - column)) - @margin
+}
+
+// The 16-bit floats above zero and below infinity are the patterns from 0x0001 to 0x7bff.
+pub spec fn Scene.has_depth(self, row: Int, column: Int) -> Bool {
+  at = 2 * (row * @layout.width + column)
+  0 <= at < @depths.size - 1 and 0x0001 <= Int(@depths[at]) + 256 * Int(@depths[at + 1]) <= 0x7bff
+}
+
+// Whether the pixel is in the grid, with at least `border` others between it and each edge.
+pub spec fn Layout.is_clear_of(self, border: Int, row: Int, column: Int) -> Bool {
+  border <= row < @height - border and border <= column < @width - border
 }

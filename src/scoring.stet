@@ -11,8 +11,15 @@ const best_clearance = 8         // In cup radii. Being any farther from the wal
 const neighbor_distances = [2, 4, 8]  // In cup radii.
 const directions = [(-1, -1), (-1, 0), (-1, 1), (0, -1), (0, 1), (1, -1), (1, 0), (1, 1)]
 
+pub spec fn can_hold_cup(scene: Scene, row: Int, column: Int) -> Bool {
+  scene.layout.is_clear_of(scene.layout.margin + scene.layout.cup_radius, row, column)
+    and scene.has_depth(row, column)
+}
+
 // Returns none if the point has no depth, or a cup there would reach into the margin.
 pub fn score_at(scene: Scene, row: Int, column: Int) -> Score? {
+  claim (result is not none) == can_hold_cup(scene, row, column)
+
   if scene.layout.clearance(row, column) < scene.layout.cup_radius { return none }
   depth = try scene.depth_at(row, column)
   combine(

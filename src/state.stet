@@ -54,6 +54,17 @@ pub type Receipt = accepted | repeated | number_reused | stale(SceneNumber) | ba
 // Makes the uploaded scene the bin's newest, unless the bin has had one with a number that's as
 // high.
 pub fn State.receive(edit self, id: BinId, upload: Waiting) -> Receipt {
+  claim @bins.differs_only_at(old @bins, id)
+  claim if result is :accepted {
+    @bins.row(id) is some(:waiting(stored)) and identical(stored, upload)
+  } else {
+    identical(@bins.row(id), (old @bins).row(id))
+  }
+
+  // Only the cell's own backlog can keep a newer scene out.
+  claim (result is :accepted | :backlog_full)
+    == (upload.scene.number > ((old @bins).row(id)?.scene_number() else -1))
+
   scene = upload.scene
   if @bins.get(id) is some(bin) {
     if scene.number < bin.scene_number() { return :stale(bin.scene_number()) }
@@ -94,6 +105,16 @@ pub fn State.waiting_scene(self, id: Str, number: SceneNumber) -> Frozen<Scene>?
 
 // Stores a finished job's ranking if the bin is still waiting for it, and returns whether it did.
 pub fn State.finish(edit self, id: Str, ranking: Ranking) -> Bool {
+  claim result
+    == ((old @bins).row(id) is some(:waiting(waiting))
+      and waiting.scene.number == ranking.scene_number)
+  claim @bins.differs_only_at(old @bins, id)
+  claim if result {
+    @bins.row(id) is some(:ranked(stored)) and identical(stored.ranking, ranking)
+  } else {
+    identical(@bins.row(id), (old @bins).row(id))
+  }
+
   scene = @waiting_scene(id, ranking.scene_number) else return false
   @bins.put(id, :ranked(Ranked { scene_digest: scene.digest, ranking }))
   true
@@ -115,6 +136,7 @@ pub State is saved_state.Stored {
       }
     })
 
-    tx.guard_rule("a bin only moves on to a newer scene, or to its scene's ranking", moves_forward)
+    kept_order = tx.keeps_rule("a bin moves on to a newer scene, or to its ranking", moves_forward)
+    proved require kept_order
   }
 }
