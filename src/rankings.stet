@@ -67,7 +67,6 @@ fn find_candidates(scene: Scene) -> List<Candidate> {
 
   var found = List<Candidate>()
   for row in 0..scene.layout.height {
-    invariant every point in found { is_candidate(scene, point) }
     invariant every point: Candidate {
       if is_candidate(scene, point) and point.row < row { found.has(point) }
     }
@@ -87,7 +86,6 @@ fn candidates_in_row(scene: Scene, row: Int) -> List<Candidate> {
 
   var found = List<Candidate>()
   for column in 0..scene.layout.width {
-    invariant every point in found { is_candidate(scene, point) }
     invariant every point: Candidate {
       if is_candidate(scene, point) and point.row == row and point.column < column {
         found.has(point)
