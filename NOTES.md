@@ -14,3 +14,13 @@
 5. An accepted scene gets its ranking, even after a crash, unless a newer scene replaces it.
 6. One cell's backlog doesn't hold up the other cells.
 7. A controller that's listening is told when its bin's ranking changes.
+
+## Other rules
+- A scene only counts as received once it's accepted. After a refusal, such as 429, the bin keeps its earlier scene and ranking, so a controller should compare the ranking's `scene` with the one that it expects.
+- A bin's id has 1 to 200 bytes and no slash, and a scene number is from 0 to 2^53 − 1. Others get 404. A scene's sides are 1 to 4,096 pixels, and its margin is at most 4,096.
+- A margin that leaves no room for the cup gives an empty ranking, and not an error. Candidates that score 0 are listed if there's room.
+- A cell that has 32 scenes waiting may still replace one of its own.
+- A scene that's replaced before its turn is never scored. One whose job fails is queued again about 10 seconds after it was last queued.
+- A job that has started isn't interrupted, so a cell may wait for other cells' running jobs.
+- Changes that come close together may be reported by one event. A controller may listen to a bin that has had no scene yet, and each cell may have 100 streams open.
+- Bins are never deleted, and only the server's memory limits their number. When memory or the disk is full, uploads get 507.

@@ -1,3 +1,73 @@
 # Shared grasp scoring service
 
-Picking cells upload depth scenes of bins, and their controllers fetch ranked suction points.
+Picking cells upload depth scenes of bins. Background workers, which the cells share fairly, rank the suction points in each. Controllers fetch a bin's ranking, and are told when it changes. A new scene withdraws the bin's old ranking, and a job for an older scene throws its result away.
+
+## Running it
+
+    stet build
+    CELL_TOKENS=cell-1:[REDACTED] tmp/main
+
+| Setting | Meaning | Default |
+|-|-|-|
+| `CELL_TOKENS` | Each cell's `name:token`, with commas between. A controller uses its cell's token | Required |
+| `WORKERS` | How many scenes are scored at once | One for each core |
+| `DATA` | The folder for stored data | `data` |
+| `HOST`, `PORT` | Where it listens | `127.0.0.1`, `8080` |
+| `HOSTS` | The domain names that it answers to | |
+
+In another terminal, upload a 64 × 48 scene of a box on a bin's floor, fetch its ranking, and listen for changes:
+
+    auth='Authorization: Bearer [REDACTED]'
+    python3 -c 'import struct, sys; sys.stdout.buffer.write(b"".join(struct.pack("<e",
+      0.9 if 16 <= r <= 32 and 24 <= c <= 40 else 1.0) for r in range(48) for c in range(64)))' |
+      curl -X PUT -H "$auth" --data-binary @- '127.0.0.1:8080/bins/A7/scenes/1?width=64&height=48&margin=2'
+    curl -H "$auth" 127.0.0.1:8080/bins/A7/ranking
+    curl -N -H "$auth" 127.0.0.1:8080/bins/A7/events
+
+## Routes
+
+**`PUT /bins/BIN/scenes/NUMBER?width=W&height=H&margin=M&cup_radius=R`** uploads a scene. The body is W × H little-endian 16-bit floats, row by row, each a distance in meters from a camera above the bin. Zero, negative numbers, infinities and NaNs are missing depths. The margin is the border that holds the walls, and `cup_radius` is the suction cup's, from 2 to 64, or 4 if it's left out. Both are in pixels.
+
+| Status | Meaning |
+|-|-|
+| 202 | The scene is on disk and will be scored. Sending the same scene again is harmless |
+| 400 | The query is wrong, or the body doesn't have two bytes for each pixel (`wrong_size`) |
+| 409 | The bin has a newer scene (`stale_scene`), or another with this number (`number_reused`) |
+| 413 | The body is over 16 MiB |
+| 429 | The cell has 32 scenes waiting already (`backlog_full`) |
+
+**`GET /bins/BIN/ranking`** returns the bin's newest scene number and its candidates, best first. Rows and columns count from 0. Until that scene is scored, `status` is `scoring` and the list is empty. A bin that has had no scene gets 404.
+
+    {"bin":"A7","scene":1,"status":"ranked","candidates":[{"row":24,"column":28,"score":906},…]}
+
+**`GET /bins/BIN/events`** is a stream of server-sent events. It sends `changed` at once, and again when a new scene arrives or its ranking is stored. Fetch the ranking at each.
+
+`GET /healthz` is the only route that needs no token.
+
+## Scores
+
+A point is tried if its row and column are multiples of R, it has a depth, and a cup there stays clear of the margin. The best 256 are kept. Each of these parts goes from 0 to 1:
+
+- **Flatness** is 1 if each pixel within R rows and columns has the point's depth. It falls to 0 as the worst differs by 10 mm, and is 0 if any is missing.
+- **Clearance** rises to 1 as the gap between the cup and the margin reaches 8R.
+- **Height** rises to 1 as the point stands 20 mm above the mean of its neighbors, which are 2R, 4R and 8R away in eight directions. Those that are missing or in the margin don't count.
+
+The score is flatness × (300 + 200 × clearance + 500 × height), rounded down. So bare floor scores at most 500, and a point where the cup can't seal scores 0.
+
+On four cores, a 640 × 480 scene is ranked about 20 ms after its upload begins, and the largest takes about a second.
+
+## What's proved, and what's tested
+
+Proved, given that the store library works as it says:
+- No route or job takes a bin back to an older scene, forgets a bin, or stores a ranking with any scene number but the bin's highest. A finished job's ranking is stored exactly when the bin is still waiting for that number.
+- A ranking has the number of the scene that was scored, and is sorted by score, highest first, then by row and by column.
+- No candidate lies on a missing depth or inside the margin, and every score is from 0 to 1000.
+- A point that's tried is left out only if the list has 256 that score at least as much.
+
+Only tested:
+- The score's formula, and the value of each of the 65,536 depths.
+- Reading requests and writing replies, and that a job saves its ranking under the right bin.
+- An accepted scene gets its ranking through crashes, power losses, a full disk and failed jobs.
+- One cell's backlog doesn't hold up another's scene, and a cell is held to 32 waiting scenes.
+- Controllers are told of changes, and callers without a token are refused.
+- The built server ranks the largest scene.
