@@ -14,6 +14,7 @@ import server/work_queue
 import ./bins
 import ./rankings { Ranking }
 import ./scenes { Scene }
+import ./starts { Starts }
 import ./state { database }
 import ./workers
 
@@ -32,7 +33,9 @@ pub fn serve(rank: concurrent fn(Frozen<Scene>) -> Ranking fails error.Error) {
 
   // Check the settings first, since opening the data may upgrade it, and that can't be undone.
   http_config.validate(host)
-  with saved_state.Store = database.open(), workers.Jobs = work_queue.new(workers.queue_capacity) {
+  with saved_state.Store = database.open(),
+      workers.Jobs = work_queue.new(workers.queue_capacity),
+      workers.Started = Starts.new() {
     cores.each(config.core_count(port), _ => {
       http.serve(
         host,

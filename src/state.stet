@@ -97,6 +97,19 @@ pub fn State.waiting_jobs(self) -> List<Job> {
   jobs
 }
 
+// One cell's part of `waiting_jobs`.
+pub fn State.waiting_jobs_of(self, cell: Str) -> List<Job> {
+  var jobs = List<(Moment, Job)>()
+  for row in @bins.all_with_key(it => it.waiting_for, cell) {
+    :waiting(waiting) = row.value() else panic("only waiting bins are in this index")
+    job = Job { cell, bin: row.key(), scene_number: waiting.scene.number }
+    jobs.push((waiting.received_at, job))
+  }
+
+  jobs.sort_by(((received_at, _)) => received_at)
+  jobs.map(((_, job)) => job)
+}
+
 // Returns none if the bin has moved on to a newer scene, or has its ranking already.
 pub fn State.waiting_scene(self, id: Str, number: SceneNumber) -> Frozen<Scene>? {
   :waiting(waiting) = try @bins.get(id) else return none

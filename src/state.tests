@@ -44,6 +44,17 @@ test "a repeated upload keeps the ranking, and a newer scene withdraws it" {
   expect upload(edit state, "a", 2) == :accepted and state.bins.get("a") == waiting_bin(2)
 }
 
+test "waiting scenes are listed oldest first, for all cells or for one" {
+  var state = State {}
+  for at, (cell, id) in [("north", "d"), ("south", "c"), ("north", "b"), ("north", "a")] {
+    _ = state.receive(id, Waiting { ..sent_by(cell, 1), received_at: Moment.from_ms(at) })
+  }
+
+  expect state.finish("b", rank(empty_bin(1)))
+  expect state.waiting_jobs().map(job => job.bin).join(" ") == "d c a"
+  expect state.waiting_jobs_of("north") == state.waiting_jobs().filter(job => job.cell == "north")
+}
+
 // The routes never break `State.rules`, so only these tests would notice if it were weakened.
 fn is_allowed(was: Bin?, next: Bin?) -> Bool {
   var before = State {}

@@ -10,15 +10,17 @@ import server/rules
 import server/work_queue
 import ./rankings { Ranking }
 import ./scenes { Scene }
+import ./starts { Starts }
 import ./state { Job, database }
 
 pub locked port Jobs = work_queue.Queue<Job, ()>
+pub locked port Started = Starts { is_due, take_turn, forget_ended }
 
 // A job is small, and doesn't hold its scene.
 pub const queue_capacity = 1_000_000
 
 // A scene that's still waiting this long after it was queued is queued again, in case its job
-// failed. If it was only in a long line, the extra job finds nothing to do.
+// failed. If it was only in a long line, the extra job is a spare turn for its cell.
 const requeue_after = 10s
 
 // Runs until the server stops.
@@ -29,9 +31,10 @@ pub fn feed_queue() {
     still_waiting = Set.of(waiting)
     now = Clock.monotonic()
     queued_at.retain((job, time) => still_waiting.has(job) and now - time < requeue_after)
+    Started.forget_ended(still_waiting, now)
 
     for job in waiting {
-      if queued_at.has(job) { continue }
+      if queued_at.has(job) or not Started.is_due(job, now) { continue }
 
       // The queue gives turns by tenant. The number 0 would mean no tenant.
       next_tenant = tenants.size + 1
@@ -47,7 +50,9 @@ pub fn feed_queue() {
 
 // Runs `count` workers until the server stops.
 pub fn run(count: Int, rank: concurrent fn(Frozen<Scene>) -> Ranking fails error.Error) {
-  tasks.each_index(count, _ => work_queue.worker(Jobs, job => {
+  tasks.each_index(count, _ => work_queue.worker(Jobs, queued => {
+    waiting = database.state().waiting_jobs_of(queued.cell)
+    job = Started.take_turn(queued, waiting, Clock.monotonic()) else return
     scene = database.state().waiting_scene(job.bin, job.scene_number) else return
     save(job, rank(scene))
   }))

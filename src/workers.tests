@@ -84,6 +84,88 @@ test "one cell's backlog doesn't hold up another, even after a crash" {
   })
 }
 
+// Three cells each fill their backlog with scenes that take 3 s.
+fn flood() {
+  for name in ["north", "east", "dock"] {
+    for i in 0..32 {
+      expect upload(cell(name), "{name}{i}", empty_bin(3)).status() == 202
+    }
+  }
+}
+
+// The queue gives every other turn to its oldest job, so a round of four cells has up to eight.
+// This is the longest that a fourth cell's scene should wait during a flood.
+fn one_round(workers: Int) -> Duration { 3s * 8 / workers }
+
+test "a quick scene waits for one round of other cells' slow ones, and not for their backlogs" {
+  workers = each(1, 2, 4)
+  with_workers(workers, () => {
+    flood()
+    _ = upload(cell("south"), "s", empty_bin(100))
+    if each(false, true) {
+      kill()
+      start([])
+    }
+
+    expect becomes_true(one_round(workers), () => is_ranked("s", 100))
+  })
+}
+
+test "a cell with slow scenes can't keep the workers that another cell's quick ones need" {
+  with_workers(2, () => {
+    for i in 0..10 { _ = upload(cell("north"), "n{i}", empty_bin(8)) }
+    for i in 0..6 { _ = upload(cell("south"), "s{i}", empty_bin(1)) }
+
+    // The north cell has both workers for 8 s. If they then just took turns, it would be 28 s.
+    wait(20s)
+    for i in 0..6 { expect is_ranked("s{i}", 1) }
+  })
+}
+
+test "scenes that were replaced while they waited don't use up their cell's turns" {
+  workers = each(1, 2)
+  with_workers(workers, () => {
+    flood()
+    replacer = cell(each("south", "north"))
+    for i in 0..10 {
+      _ = upload(cell("south"), "s", empty_bin(100 + 2 * i))
+      wait(20ms)
+      _ = upload(replacer, "s", empty_bin(101 + 2 * i))
+      wait(20ms)
+    }
+
+    _ = upload(cell("south"), "s", empty_bin(200))
+    expect becomes_true(one_round(workers), () => is_ranked("s", 200))
+  })
+}
+
+test "a cell that captures faster than its turns come still gets them" {
+  with_workers(1, () => {
+    flood()
+    for round in 1..=3 {
+      var was_ranked = false
+      for second in 0..one_round(1).seconds() {
+        number = 100 * round + second
+        _ = upload(cell("south"), "s", empty_bin(number))
+        wait(1s)
+        if is_ranked("s", number) { was_ranked = true }
+      }
+
+      expect was_ranked
+    }
+  })
+}
+
+test "a scene that waits in a long line is scored only once" {
+  with_workers(2, () => {
+    since = checkpoint()
+    for i in 0..15 { _ = upload(cell("north"), "n{i}", empty_bin(3)) }
+    wait(30s)
+    for i in 0..15 { expect is_ranked("n{i}", 3) }
+    expect since.log_lines().count(line => line.contains("scoring scene")) == 15
+  })
+}
+
 test "a ranking that can't be saved is worked out again" {
   with_workers(1, () => {
     _ = upload(cell("north"), "a", empty_bin(1))
