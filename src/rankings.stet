@@ -12,6 +12,11 @@ fn Candidate.outranks(self, other: Candidate) -> Bool {
   if @row != other.row { @row < other.row } else { @column < other.column }
 }
 
+// The order of a ranking: by score, highest first, and then by row and by column.
+spec fn comes_before(earlier: Candidate, later: Candidate) -> Bool {
+  (-earlier.score, earlier.row, earlier.column) < (-later.score, later.row, later.column)
+}
+
 // Only `rank` makes one, so `scene_number` is that of the scene that was scored.
 pub type Ranking {
   pub readonly scene_number: SceneNumber,
@@ -42,13 +47,18 @@ pub fn rank(scene: Scene) -> Ranking {
       and 0 <= point.score <= 1000
   }
 
+  // No place is listed twice.
+  claim result.candidates.all_distinct(point => (point.row, point.column))
+
   // A cell is never told that there's nothing to pick while there is, or sent to a worse point
-  // because a better one was left out.
+  // because a better one was left out. A tie for the last place goes by row and then by column.
   claim every point: Candidate {
     if is_candidate(scene, point) and not result.candidates.has(point) {
-      result.candidates.size == 256 and result.candidates[255].score >= point.score
+      result.candidates.size == 256 and comes_before(result.candidates[255], point)
     }
   }
+
+  claim result.candidates.size <= 256
 
   var candidates = find_candidates(scene)
   candidates.sort_with((a, b) => a.outranks(b))
@@ -65,11 +75,16 @@ fn find_candidates(scene: Scene) -> List<Candidate> {
     if is_candidate(scene, point) { result.has(point) }
   }
 
+  claim result.all_distinct(point => (point.row, point.column))
+
   var found = List<Candidate>()
   for row in 0..scene.layout.height {
     invariant every point: Candidate {
       if is_candidate(scene, point) and point.row < row { found.has(point) }
     }
+
+    invariant every point in found { point.row < row }
+    invariant found.all_distinct(point => (point.row, point.column))
 
     if row % scene.layout.cup_radius == 0 { found.append(candidates_in_row(scene, row)) }
   }
@@ -79,7 +94,8 @@ fn find_candidates(scene: Scene) -> List<Candidate> {
 
 fn candidates_in_row(scene: Scene, row: Int) -> List<Candidate> {
   require row % scene.layout.cup_radius == 0
-  claim every point in result { is_candidate(scene, point) }
+  claim every point in result { is_candidate(scene, point) and point.row == row }
+  claim result.all_distinct(point => (point.row, point.column))
   claim every point: Candidate {
     if is_candidate(scene, point) and point.row == row { result.has(point) }
   }
@@ -91,6 +107,9 @@ fn candidates_in_row(scene: Scene, row: Int) -> List<Candidate> {
         found.has(point)
       }
     }
+
+    invariant every point in found { point.column < column }
+    invariant found.all_distinct(point => (point.row, point.column))
 
     if column % scene.layout.cup_radius != 0 { continue }
     score = scoring.score_at(scene, row, column) else continue

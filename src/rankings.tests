@@ -23,6 +23,23 @@ test "ties go by row, and then by column" {
   expect places == [(2, 2, 300), (2, 4, 300), (4, 2, 300), (4, 4, 300)]
 }
 
+// A strip of floor with room for one row or column of cups, which all score 300.
+test "a tie for the 256th place goes to the first row, and then to the first column" {
+  count = each(255, 256, 257, 400)
+  length = 2 * count + 3
+  kept = List.filled_by(min(count, 256), i => 2 * (i + 1))
+
+  tall = rank(scene_of(Layout { ..tiny, height: length }, (_, _) => 1.0))
+  expect tall.candidates == kept.map(row => Candidate { row, column: 2, score: 300 })
+  wide = rank(scene_of(Layout { ..tiny, width: length }, (_, _) => 1.0))
+  expect wide.candidates == kept.map(column => Candidate { row: 2, column, score: 300 })
+}
+
+test "a tie for the 256th place goes by row before column" {
+  scene = scene_of(Layout { ..tiny, width: 403, height: 7 }, (_, _) => 1.0)  // Two rows of 200.
+  expect rank(scene).candidates.last() == Candidate { row: 4, column: 112, score: 300 }
+}
+
 test "a scene with no depths, or no room inside its margin, has an empty ranking" {
   expect rank(empty_bin(1)).candidates.size == 1
   expect rank(scene_of(tiny, (_, _) => 0.0)).candidates.is_empty()
