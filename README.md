@@ -46,13 +46,19 @@ In another terminal, upload a 64 × 48 scene of a box on a bin's floor, fetch it
 
 ## Scores
 
-A point is tried if its row and column are multiples of R, it has a depth, and a cup there stays clear of the margin. The best 256 are kept. Each of these parts goes from 0 to 1:
+A point is tried if its row and column are multiples of R, it has a depth, and a cup there stays clear of the margin. The cup covers the pixels within R rows and columns of the point. The best 256 are kept, and ties go by row and then by column, even for the last place.
 
-- **Flatness** is 1 if each pixel within R rows and columns has the point's depth. It falls to 0 as the worst differs by 10 mm, and is 0 if any is missing.
-- **Clearance** rises to 1 as the gap between the cup and the margin reaches 8R.
-- **Height** rises to 1 as the point stands 20 mm above the mean of its neighbors, which are 2R, 4R and 8R away in eight directions. Those that are missing or in the margin don't count.
+Each depth is first rounded down to whole micrometers. A point then gets three parts, each a whole number that's held to the range 0 to 1000. ⌊ ⌋ rounds down.
 
-The score is flatness × (300 + 200 × clearance + 500 × height), rounded down. So bare floor scores at most 500, and a point where the cup can't seal scores 0.
+| Part | Is | Where |
+|-|-|-|
+| **Flatness** | 1000 − ⌊U / 10⌋ | U is the most that a pixel under the cup differs from the point, in micrometers. Flatness is 0 if any of them is missing, or if U reaches 10 mm |
+| **Clearance** | ⌊1000 × G / (8 × R)⌋ | G is the number of pixels between the cup and the nearest side of the margin |
+| **Height** | ⌊A / 20⌋ | A is the mean depth of the point's neighbors minus its own, in micrometers. They're the pixels 2R, 4R and 8R steps away in each of eight directions, where a diagonal step is one row and one column. Those that are missing, in the margin or outside the scene don't count, and with none left, height is 0. It's 1000 once A reaches 20 mm |
+
+The score is ⌊flatness × (3000 + 2 × clearance + 5 × height) / 10,000⌋. So bare, level floor scores at most 500, and a point where the cup can't seal scores 0.
+
+For example, take a 41 × 41 floor at 1 m, with margin 0, R = 4 and the pixel (18, 18) at 1.0009765625 m. At the point (20, 20), U is 976, G is 16 and A is 0. So its parts are 903, 500 and 0, and it scores ⌊361.2⌋ = 361.
 
 On four cores, a 640 × 480 scene is ranked about 20 ms after its upload begins, and the largest takes about a second.
 

@@ -1,6 +1,11 @@
 import random
-import ./samples { empty_bin, scene_of, tiny }
+import ./plain
+import ./samples { cluttered_bin, empty_bin, scene_of, tiny }
 import ./scenes { Layout }
+
+fn places(ranking: Ranking) -> List<(Int, Int, Int)> {
+  ranking.candidates.map(point => (point.row, point.column, point.score))
+}
 
 test "the top of an item beats the floor, and its edge is left out" {
   layout = Layout { width: 41, height: 41, margin: 2, cup_radius: 2 }
@@ -19,8 +24,7 @@ test "the top of an item beats the floor, and its edge is left out" {
 
 test "ties go by row, and then by column" {
   scene = scene_of(Layout { ..tiny, width: 7, height: 7 }, (_, _) => 1.0)
-  places = rank(scene).candidates.map(point => (point.row, point.column, point.score))
-  expect places == [(2, 2, 300), (2, 4, 300), (4, 2, 300), (4, 4, 300)]
+  expect places(rank(scene)) == [(2, 2, 300), (2, 4, 300), (4, 2, 300), (4, 4, 300)]
 }
 
 // A strip of floor with room for one row or column of cups, which all score 300.
@@ -69,17 +73,14 @@ test "a ranking is the best of the points that may be tried, in order" (seed: In
   layout = Layout { width, height, margin, cup_radius: radius }
   scene = Scene.from_upload(1, layout, depths) else panic("each pixel has a depth")
 
-  var expected = List<(Int, Int, Int)>()
-  for row in margin + radius..height - margin - radius {
-    for column in margin + radius..width - margin - radius {
-      is_missing = missing_depths.has(depths.load_le16(2 * (row * width + column)))
-      if is_missing or row % radius != 0 or column % radius != 0 { continue }
-      score = scoring.score_at(scene, row, column) else panic("the point has a score")
-      expected.push((-score, row, column))
-    }
-  }
+  expect places(rank(scene)) == plain.ranking(scene)
+}
 
-  expected.sort()
-  expected.truncate(256)
-  expect rank(scene).candidates.map(point => (-point.score, point.row, point.column)) == expected
+test "a cluttered bin of any shape gets the ranking that README.md describes" (seed: Int) {
+  var rng = random.new(seed)
+  radius = 2 + rng.below(5)
+  (width, height) = (1 + rng.below(24 * radius), 1 + rng.below(24 * radius))
+  scene =
+    cluttered_bin(Layout { width, height, margin: rng.below(8), cup_radius: radius }, edit rng)
+  expect places(rank(scene)) == plain.ranking(scene)
 }

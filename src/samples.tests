@@ -1,5 +1,6 @@
 // Scenes for the other tests.
 import half { F16 }
+import random
 import ./scenes { Layout, Scene, SceneNumber }
 
 // The smallest scene that has room for a cup.
@@ -16,3 +17,35 @@ pub fn scene_of(layout: Layout, number: SceneNumber = 1, meters: fn(Int, Int) ->
 }
 
 pub fn empty_bin(number: SceneNumber) -> Scene { scene_of(tiny, number, (_, _) => 1.0) }
+
+// A rough, tilted floor with boxes and pits of up to 30 mm, and a few missing pixels. They're sized
+// by the cup, so that the parts of a score often fall between 0 and 1000.
+pub fn cluttered_bin(layout: Layout, edit rng: random.Rng) -> Scene {
+  Layout { width, height, cup_radius, .. } = layout
+  floor = [0.1, 0.5, 1.0, 2.0][rng.below(4)]
+  tilt = 0.002 / F64(cup_radius)
+  (down, right) = (tilt * (rng.float() - 0.5), tilt * (rng.float() - 0.5))
+  var meters = List<F64>()
+  for row in 0..height {
+    for column in 0..width {
+      meters.push(floor + down * F64(row) + right * F64(column) + 0.001 * rng.float())
+    }
+  }
+
+  for _ in 0..6 {
+    (top, left, side) = (rng.below(height), rng.below(width), cup_radius * (2 + rng.below(4)))
+    rise = 0.04 * rng.float() - 0.01
+    for row in top..min(top + side, height) {
+      for column in left..min(left + side, width) { meters[row * width + column] -= rise }
+    }
+  }
+
+  // These are where a candidate or its neighbor could be.
+  for _ in 0..3 {
+    (row, column) =
+      (rng.below(height).round_down(cup_radius), rng.below(width).round_down(cup_radius))
+    meters[row * width + column] = 0.0
+  }
+
+  scene_of(layout, (row, column) => meters[row * width + column])
+}

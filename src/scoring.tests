@@ -1,4 +1,6 @@
-import ./samples { scene_of }
+import random
+import ./plain
+import ./samples { cluttered_bin, scene_of }
 
 // The point (20, 20) has full clearance here, and all 24 of its neighbors.
 const roomy = Layout { width: 41, height: 41, margin: 2, cup_radius: 2 }
@@ -64,4 +66,29 @@ test "a point has no score without a depth, or if the cup would touch the margin
   expect score_at(floor_with((20, 20), 0.0), 20, 20) is none
   (row, column) = each((3, 20), (37, 20), (20, 3), (20, 37), (-1, 20), (20, 41))
   expect score_at(item_at_depth(floor), row, column) is none
+}
+
+// This is README.md's example. With exact parts it would score 360.
+test "the parts are rounded before they're combined" {
+  layout = Layout { ..roomy, margin: 0, cup_radius: 4 }
+  scene =
+    scene_of(layout, (row, column) => if (row, column) == (18, 18) { 1.0009765625 } else { floor })
+  expect plain.parts(scene, 20, 20) == (903, 500, 0)
+  expect score_at(scene, 20, 20) == 361
+}
+
+test "small and large cups follow README.md's rule, on wide and tall scenes" {
+  radius = each(2, 3, 4, 7, 16, 64)
+  (width, height) = each((14 * radius + 1, 10 * radius), (10 * radius, 14 * radius + 1))
+  var rng = random.new(radius), in_between = 0
+  scene = cluttered_bin(Layout { width, height, margin: 1, cup_radius: radius }, edit rng)
+  for row in 0..height by radius {
+    for column in 0..width by radius {
+      expect score_at(scene, row, column) == plain.score(scene, row, column)
+      (flat, clear, high) = plain.parts(scene, row, column) else continue
+      if [flat, clear, high].all(part => 0 < part < 1000) { in_between += 1 }
+    }
+  }
+
+  expect in_between > 0  // Or else the scene wouldn't show a part that's scaled wrongly.
 }

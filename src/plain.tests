@@ -1,0 +1,88 @@
+// A slow scorer that follows README.md's "Scores" word for word, for the other tests to compare
+// with. It mustn't use any of the real code.
+import ./scenes { Scene }
+
+fn is_inside(scene: Scene, border: Int, row: Int, column: Int) -> Bool {
+  border <= row < scene.layout.height - border and border <= column < scene.layout.width - border
+}
+
+// An IEEE 754 half has a sign, 5 bits of exponent and 10 of fraction.
+fn micrometers(scene: Scene, row: Int, column: Int) -> Int? {
+  at = 2 * (row * scene.layout.width + column)
+  bits = Int(scene.depths[at]) + 256 * Int(scene.depths[at + 1])
+  (is_negative, exponent, fraction) = (bits >= 32_768, bits / 1024 % 32, bits % 1024)
+  if is_negative or bits == 0 or exponent == 31 { return none }
+  steps = if exponent == 0 { fraction } else { (1024 + fraction) << (exponent - 1) }
+  (steps * 1_000_000) >> 24
+}
+
+fn flatness(scene: Scene, row: Int, column: Int, depth: Int) -> Int {
+  radius = scene.layout.cup_radius
+  var differences = List<Int>()
+  for down in -radius..=radius {
+    for right in -radius..=radius {
+      other = micrometers(scene, row + down, column + right) else return 0
+      differences.push((other - depth).abs())
+    }
+  }
+
+  max(1000 - (differences.max() else panic("the cup covers its own point")) / 10, 0)
+}
+
+fn clearance(scene: Scene, row: Int, column: Int) -> Int {
+  (margin, radius) = (scene.layout.margin, scene.layout.cup_radius)
+  var gap = 0
+  while is_inside(scene, margin + radius + gap + 1, row, column) { gap += 1 }
+  min(1000 * gap / (8 * radius), 1000)
+}
+
+fn height(scene: Scene, row: Int, column: Int, depth: Int) -> Int {
+  radius = scene.layout.cup_radius
+  var neighbors = List<Int>()
+  for reach in [2 * radius, 4 * radius, 8 * radius] {
+    for other_row in [row - reach, row, row + reach] {
+      for other_column in [column - reach, column, column + reach] {
+        if (other_row, other_column) == (row, column) { continue }
+        if not is_inside(scene, scene.layout.margin, other_row, other_column) { continue }
+        if micrometers(scene, other_row, other_column) is some(other) { neighbors.push(other) }
+      }
+    }
+  }
+
+  if neighbors.is_empty() { return 0 }
+  rise = neighbors.sum().floor_div(neighbors.size) - depth
+  rise.floor_div(20).clamp(0, 1000)
+}
+
+// The point's flatness, clearance and height, or none if it can't hold a cup.
+pub fn parts(scene: Scene, row: Int, column: Int) -> (Int, Int, Int)? {
+  border = scene.layout.margin + scene.layout.cup_radius
+  if not is_inside(scene, border, row, column) { return none }
+  depth = try micrometers(scene, row, column)
+  (
+    flatness(scene, row, column, depth),
+    clearance(scene, row, column),
+    height(scene, row, column, depth),
+  )
+}
+
+pub fn score(scene: Scene, row: Int, column: Int) -> Int? {
+  (flat, clear, high) = try parts(scene, row, column)
+  flat * (3000 + 2 * clear + 5 * high) / 10_000
+}
+
+// Each candidate's row, column and score, best first.
+pub fn ranking(scene: Scene) -> List<(Int, Int, Int)> {
+  radius = scene.layout.cup_radius
+  var points = List<(Int, Int, Int)>()
+  for row in 0..scene.layout.height {
+    for column in 0..scene.layout.width {
+      if row % radius != 0 or column % radius != 0 { continue }
+      points.push((row, column, score(scene, row, column) else continue))
+    }
+  }
+
+  points.sort_by(((row, column, earned)) => (-earned, row, column))
+  points.truncate(256)
+  points
+}
