@@ -39,6 +39,10 @@ spec fn is_candidate(scene: Scene, point: Candidate) -> Bool {
 }
 
 pub fn rank(scene: Scene) -> Ranking {
+  // No scene can make its job fail over and over, or keep a worker for good.
+  claim never panics except [scenes.to_micrometers]
+  claim terminates
+
   claim result.scene_number == scene.number
   claim every point in result.candidates { is_candidate(scene, point) }
   claim every point in result.candidates {
@@ -93,7 +97,7 @@ fn find_candidates(scene: Scene) -> List<Candidate> {
 }
 
 fn candidates_in_row(scene: Scene, row: Int) -> List<Candidate> {
-  require row % scene.layout.cup_radius == 0
+  require 0 <= row < scene.layout.height, row % scene.layout.cup_radius == 0
   claim every point in result { is_candidate(scene, point) and point.row == row }
   claim result.all_distinct(point => (point.row, point.column))
   claim every point: Candidate {

@@ -57,6 +57,12 @@ pub inline fn Scene.depth_at(self, row: Int, column: Int) -> Micrometers? {
 
   bits = @depths.load_le16(2 * (row * @layout.width + column))
   if bits == 0 or bits >= infinity_bits { return none }
+  to_micrometers(bits)
+}
+
+// It isn't proved that this can't panic, but scenes.tests tries every depth.
+pub inline fn to_micrometers(bits: u16) -> Micrometers {
+  proved require 0 < bits < infinity_bits
 
   micrometers = F64(F16.from_bits(bits).to_f32()) * 1e6
   micrometers.to_int(low: 0, high: 65_504_000_000) else panic("a finite depth is in range")

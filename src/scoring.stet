@@ -1,5 +1,6 @@
 // How good one point is for a suction cup. It's all in integers, so ties are exact.
 import ./scenes { Layout, Micrometers, Scene }
+import ./stated
 
 // Thousandths. A score and each of its three parts use this scale.
 pub type Score = Int where 0 <= it <= 1000
@@ -18,7 +19,24 @@ pub spec fn can_hold_cup(scene: Scene, row: Int, column: Int) -> Bool {
 
 // Returns none if the point has no depth, or a cup there would reach into the margin.
 pub fn score_at(scene: Scene, row: Int, column: Int) -> Score? {
+  require -scenes.max_side <= row <= scenes.max_side, -scenes.max_side <= column <= scenes.max_side
   claim (result is not none) == can_hold_cup(scene, row, column)
+  claim if result is some(score) and scene.depth_at(row, column) is some(depth) {
+    flat = flatness(scene, row, column, depth)
+    clear = stated.clearance(scene.layout, row, column)
+    high = height_above_neighbors(scene, row, column, depth)
+    score == flat * (3000 + 2 * clear + 5 * high) / 10_000
+  }
+
+  // A cup is never sent to a hole or a step with a score that says that it might seal.
+  claim if result is some(score) and score > 0 and scene.depth_at(row, column) is some(depth) {
+    radius = scene.layout.cup_radius
+    every r in row - radius..=row + radius {
+      every c in column - radius..=column + radius {
+        scene.depth_at(r, c) is some(other) and (other - depth).abs() < 10_000
+      }
+    }
+  }
 
   if scene.layout.clearance(row, column) < scene.layout.cup_radius { return none }
   depth = try scene.depth_at(row, column)
@@ -36,10 +54,38 @@ fn combine(flatness: Score, clearance: Score, height: Score) -> Score {
 
 // Goes by the worst pixel in the square under the cup, since one gap breaks the seal.
 fn flatness(scene: Scene, row: Int, column: Int, depth: Micrometers) -> Score {
+  require scene.layout.cup_radius <= row < scene.layout.height - scene.layout.cup_radius,
+    scene.layout.cup_radius <= column < scene.layout.width - scene.layout.cup_radius
+
+  // It's the least that any pixel under the cup allows.
+  claim every r in row - scene.layout.cup_radius..=row + scene.layout.cup_radius {
+    every c in column - scene.layout.cup_radius..=column + scene.layout.cup_radius {
+      result <= stated.flatness_beside(scene, r, c, depth)
+    }
+  }
+
+  claim result == 1000 or any r in row - scene.layout.cup_radius..=row + scene.layout.cup_radius {
+    any c in column - scene.layout.cup_radius..=column + scene.layout.cup_radius {
+      result == stated.flatness_beside(scene, r, c, depth)
+    }
+  }
+
   radius = scene.layout.cup_radius
   var unevenness = 0
   for cup_row in row - radius..=row + radius {
+    invariant every r in row - radius..cup_row {
+      every c in column - radius..=column + radius { is_within(scene, r, c, depth, unevenness) }
+    }
+
     for cup_column in column - radius..=column + radius {
+      invariant every r in row - radius..cup_row {
+        every c in column - radius..=column + radius { is_within(scene, r, c, depth, unevenness) }
+      }
+
+      invariant every c in column - radius..cup_column {
+        is_within(scene, cup_row, c, depth, unevenness)
+      }
+
       other = scene.depth_at(cup_row, cup_column) else return 0
       unevenness = max(unevenness, (other - depth).abs())
     }
@@ -48,17 +94,46 @@ fn flatness(scene: Scene, row: Int, column: Int, depth: Micrometers) -> Score {
   1000 - share(unevenness, worst_unevenness)
 }
 
+// Whether the pixel has a depth that's at most `limit` from `depth`.
+spec fn is_within(scene: Scene, row: Int, column: Int, depth: Int, limit: Int) -> Bool {
+  scene.layout.is_clear_of(0, row, column)
+    and scene.depth_at(row, column) is some(other)
+    and (other - depth).abs() <= limit
+}
+
 // Measured from the cup's rim.
 fn wall_clearance(layout: Layout, row: Int, column: Int) -> Score {
+  require 0 <= row < layout.height, 0 <= column < layout.width
+  claim result == stated.clearance(layout, row, column)
+
   share(layout.clearance(row, column) - layout.cup_radius, best_clearance * layout.cup_radius)
 }
 
 // Compares the point with the mean of its neighbors, apart from walls and missing depths.
 fn height_above_neighbors(scene: Scene, row: Int, column: Int, depth: Micrometers) -> Score {
+  require 0 <= row < scene.layout.height, 0 <= column < scene.layout.width
+  claim result == stated.height(scene, row, column, depth)
+
   var total = 0, count = 0
-  for distance in neighbor_distances {
+  for ring, distance in neighbor_distances {
+    invariant total
+      == neighbor_distances[..ring].sum(radii => stated.ring_drop(scene, row, column, depth, radii))
+    invariant count == neighbor_distances[..ring].sum(
+      radii => stated.ring_count(scene, row, column, depth, radii)
+    )
+
     reach = distance * scene.layout.cup_radius
-    for (down, right) in directions {
+    spec (total_before, count_before) = (total, count)
+    for at, (down, right) in directions {
+      invariant total
+        == total_before + directions[..at].sum(
+          ((r, c)) => stated.neighbor(scene, row + r * reach, column + c * reach, depth).0
+        )
+      invariant count
+        == count_before + directions[..at].sum(
+          ((r, c)) => stated.neighbor(scene, row + r * reach, column + c * reach, depth).1
+        )
+
       (other_row, other_column) = (row + down * reach, column + right * reach)
       if scene.layout.clearance(other_row, other_column) < 0 { continue }
       other = scene.depth_at(other_row, other_column) else continue
