@@ -38,6 +38,30 @@ test "an upload may be repeated, but its number can't be used for another scene"
   })
 }
 
+// These all have the same depths, so only their layouts tell them apart.
+test "a number can't be used again with another layout" {
+  with_server(() => {
+    layout = Layout { width: 6, height: 8, margin: 1, cup_radius: 22 }
+    first = scene_of(layout, (_, _) => 1.0)
+    others = [
+      Layout { ..layout, cup_radius: 2 },
+      Layout { ..layout, width: 8, height: 6 },
+      Layout { ..layout, width: 4, height: 12 },
+      Layout { ..layout, margin: 12, cup_radius: 2 },  // The digits are the same as the first's.
+    ]
+
+    expect upload(cell("north"), "a", first).status() == 202
+    for other in others {
+      refused = upload(cell("north"), "a", scene_of(other, (_, _) => 1.0))
+      expect refused.status() == 409 and refused.text_at("error") == "number_reused"
+    }
+
+    expect upload(cell("south"), "a", first).status() == 202
+    expect becomes_true(1s, () => is_ranked("a", 1))
+    expect cell("north").get("/bins/a/ranking").int_at("candidates.size") == 0
+  })
+}
+
 test "only a listed cell may upload" {
   with_server(() => {
     expect upload(anonymous(), "a", empty_bin(1)).status() == 401

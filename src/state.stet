@@ -64,6 +64,21 @@ pub fn State.receive(edit self, id: BinId, upload: Waiting) -> Receipt {
   // Only the cell's own backlog can keep a newer scene out.
   claim (result is :accepted | :backlog_full)
     == (upload.scene.number > ((old @bins).row(id)?.scene_number() else -1))
+  claim if result is :accepted | :backlog_full {
+    replaces_own = (old @bins).row(id) is some(:waiting(was)) and was.cell == upload.cell
+    (result is :backlog_full) == ((old self).backlog(upload.cell) >= 32 and not replaces_own)
+  }
+
+  // A cell is only told that its scene is stored already if the bin has that very scene.
+  claim if (old @bins).row(id) is some(was) and upload.scene.number <= was.scene_number() {
+    if upload.scene.number < was.scene_number() {
+      result is :stale(newest) and newest == was.scene_number()
+    } else if upload.scene.digest == was.scene_digest() {
+      result is :repeated
+    } else {
+      result is :number_reused
+    }
+  }
 
   scene = upload.scene
   if @bins.get(id) is some(bin) {
@@ -76,6 +91,11 @@ pub fn State.receive(edit self, id: BinId, upload: Waiting) -> Receipt {
   if not @has_room(id, upload.cell) { return :backlog_full }
   @bins.put(id, :waiting(upload))
   :accepted
+}
+
+// How many of the cell's scenes are waiting.
+spec fn State.backlog(self, cell: Text) -> Int {
+  @bins.rows_with(it => it.waiting_for, cell).size()
 }
 
 // A cell that's at its limit may still replace a scene of its own, which takes no extra place.
@@ -151,5 +171,23 @@ pub State is saved_state.Stored {
 
     kept_order = tx.keeps_rule("a bin moves on to a newer scene, or to its ranking", moves_forward)
     proved require kept_order
+
+    keeps_digest = bins.all_changes(before.bins, (_, old_bin, new_bin) => {
+      bin = new_bin else return true
+      was = old_bin else return true
+      bin.scene_number() != was.scene_number() or bin.scene_digest() == was.scene_digest()
+    })
+
+    kept_digest = tx.keeps_rule("a scene number stands for one scene", keeps_digest)
+    proved require kept_digest
+
+    within_limit = bins.all_changes(before.bins, (_, _, new_bin) => {
+      some(:waiting(waiting)) = new_bin else return true
+      backlog = bins.count_by(it => it.waiting_for, waiting.cell)
+      backlog <= max(max_waiting_per_cell, before.bins.count_by(it => it.waiting_for, waiting.cell))
+    })
+
+    kept_limit = tx.keeps_rule("a cell's backlog doesn't grow past its limit", within_limit)
+    proved require kept_limit
   }
 }

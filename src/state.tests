@@ -1,5 +1,5 @@
 import ./rankings { rank }
-import ./samples { empty_bin }
+import ./samples { empty_bin, scene_of, tiny }
 
 fn sent_by(cell: Str, number: SceneNumber) -> Waiting {
   Waiting { cell, received_at: Moment.epoch(), scene: Frozen.of(empty_bin(number)) }
@@ -44,6 +44,18 @@ test "a repeated upload keeps the ranking, and a newer scene withdraws it" {
   expect upload(edit state, "a", 2) == :accepted and state.bins.get("a") == waiting_bin(2)
 }
 
+test "a change to any one pixel makes another scene, before or after the first is ranked" {
+  var state = State {}
+  _ = upload(edit state, "a", 1)
+  if each(false, true) { expect state.finish("a", rank(empty_bin(1))) }
+
+  pixel = (each(0..5), each(0..5))
+  other = scene_of(tiny, (row, column) => if (row, column) == pixel { 1.0009765625 } else { 1.0 })
+  expect state.receive("a", Waiting { ..sent_by("north", 1), scene: Frozen.of(other) })
+    == :number_reused
+  expect upload(edit state, "a", 1) == :repeated
+}
+
 test "waiting scenes are listed oldest first, for all cells or for one" {
   var state = State {}
   for at, (cell, id) in [("north", "d"), ("south", "c"), ("north", "b"), ("north", "a")] {
@@ -76,4 +88,27 @@ test "no change takes a bin back to an older scene, or forgets it" {
 test "no change stores a ranking, except for the scene that's waiting" {
   expect is_allowed(waiting_bin(5), ranked_bin(5))
   expect not is_allowed(each(waiting_bin(5), ranked_bin(5), none), ranked_bin(each(4, 6)))
+}
+
+test "no change puts another scene's digest under the same number" {
+  other = scene_of(tiny, 5, (_, _) => 2.0)
+  expect not is_allowed(
+    waiting_bin(5),
+    :ranked(Ranked { scene_digest: other.digest, ranking: rank(other) }),
+  )
+}
+
+test "no change gives a cell a 33rd waiting scene" {
+  var before = State {}
+  for i in 0..31 { before.bins.put("n{i}", waiting_bin(1)) }
+  before.bins.put("ranked", ranked_bin(1))
+  before.bins.put("south's", :waiting(sent_by("south", 1)))
+
+  id = each("new", "ranked", "south's")
+  is_full = each(false, true)
+  if is_full { before.bins.put("n31", waiting_bin(1)) }
+  var after = copy before, tx = saved_state.fake_tx("north", Moment.epoch())
+  after.bins.put(id, waiting_bin(2))
+  saved_state.run_rules(before, after, edit tx)
+  expect (tx.broken_rule is not none) == is_full
 }
