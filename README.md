@@ -35,6 +35,7 @@ In another terminal, upload a 64 × 48 scene of a box on a bin's floor, fetch it
 | 409 | The bin has a newer scene (`stale_scene`), or another with this number (`number_reused`) |
 | 413 | The body is over 16 MiB |
 | 429 | The cell has 32 scenes waiting already (`backlog_full`) |
+| 507 | The server's disk or memory is full |
 
 **`GET /bins/BIN/ranking`** returns the bin's newest scene number and its candidates, best first. Rows and columns count from 0. Until that scene is scored, `status` is `scoring` and the list is empty. A bin that has had no scene gets 404.
 

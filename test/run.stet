@@ -79,6 +79,10 @@ fn main() {
   if upload(api, 1, 2, first) != 202 or upload(api, 2, 2, second) != 202 { panic("not accepted") }
   expect_item_first(api, 2, 2048)
 
+  // Those had exactly 16 MiB. One more byte is too many, and doesn't use up the number.
+  if upload(api, 3, 2, first + [0]) != 413 { panic("a body over the limit wasn't refused") }
+  expect_item_first(api, 2, 2048)
+
   // A scene is on the disk once it's accepted.
   if upload(api, 3, 64, depths_with_item(3072, 64)) != 202 { panic("not accepted") }
   _ = exec.stop(server, :kill, 0s)

@@ -1,0 +1,84 @@
+// What the server does at each of its limits. The scripts in test/ try real sizes and memory.
+import server/scenarios { becomes_true, power_loss, set_disk_fault, start, wait, write }
+import ./clients { cell, cell_tokens, is_ranked, upload }
+import ./main
+import ./samples { empty_bin, scene_of, tiny }
+import ./scenes { Layout }
+
+with scenarios
+
+fn with_server(scenario: fn()) { scenarios.run(main.main, settings: [cell_tokens], scenario) }
+
+test "a body over 16 MiB gets 413 before it's sent, and doesn't use up its number" {
+  with_server(() => {
+    _ = upload(cell("north"), "a", empty_bin(1))
+    head = "PUT /bins/a/scenes/2?width=4096&height=2048&margin=0 HTTP/1.1\r\nhost: 127.0.0.1\r\n"
+      + "authorization: Bearer [REDACTED]\r\ncontent-length: 16777217\r\n\r\n"
+    expect write("camera", head, 2s)[0].status() == 413
+    expect is_ranked("a", 1)
+    expect upload(cell("north"), "a", empty_bin(2)).status() == 202
+  })
+}
+
+test "on a full disk an upload gets 507, and the bin keeps its ranking and its number" {
+  with_server(() => {
+    north = cell("north")
+    _ = upload(north, "a", empty_bin(1))
+    expect becomes_true(1s, () => is_ranked("a", 1))
+    live = north.stream("/bins/a/events")
+    expect live.read_for(1s).size == 1
+
+    set_disk_fault(:full)
+    for bin in ["a", "new"] { expect upload(north, bin, empty_bin(3)).status() == 507 }
+    expect is_ranked("a", 1) and north.get("/bins/new/ranking").status() == 404
+    expect live.read_for(2s).is_empty()
+    live.close()
+
+    set_disk_fault(:ok)
+    if each(false, true) {
+      power_loss()
+      start([])
+    }
+
+    expect becomes_true(10s, () => upload(north, "a", empty_bin(2)).status() == 202)
+    expect becomes_true(1s, () => is_ranked("a", 2))
+  })
+}
+
+test "a cell may have 100 streams open, which doesn't limit other cells" {
+  with_server(() => {
+    (north, south) = (cell("north"), cell("south"))
+    streams = List.filled_by(100, i => north.stream("/bins/bin{i % 2}/events"))
+    expect streams.all(live => live.response.status() == 200)
+    expect north.stream("/bins/other/events").response.status() == 429
+    expect south.stream("/bins/bin0/events").response.status() == 200
+
+    // The cell can still upload, and each stream hears of its own bin.
+    for live in streams { expect live.next(1s).header("event") == "changed" }
+    expect upload(north, "bin0", empty_bin(1)).status() == 202
+    wait(2s)
+    for i, live in streams { expect live.read_for(0s).is_empty() == (i % 2 == 1) }
+
+    // Closing one makes room for one.
+    streams[0].close()
+    wait(1s)
+    expect north.stream("/bins/other/events").response.status() == 200
+    expect north.stream("/bins/other/events").response.status() == 429
+  })
+}
+
+test "the longest bin id, the highest number and the largest settings are taken, and no more" {
+  with_server(() => {
+    (north, longest, highest) = (cell("north"), "x".repeat(200), 9_007_199_254_740_991)
+    layout = Layout { width: 4096, height: 1, margin: 4096, cup_radius: 64 }
+    expect upload(north, longest, scene_of(layout, highest, (_, _) => 1.0)).status() == 202
+    expect becomes_true(1s, () => is_ranked(longest, highest))
+
+    expect upload(north, longest + "x", empty_bin(1)).status() == 404
+    expect upload(north, "a%2Fb", empty_bin(1)).status() == 400
+    for query in ["margin=4097", "margin=0&cup_radius=65"] {
+      path = "/bins/a/scenes/1?width=5&height=5&{query}"
+      expect north.call_with_bytes("PUT", path, empty_bin(1).depths).status() == 400
+    }
+  })
+}
