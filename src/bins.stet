@@ -5,7 +5,7 @@ import server/http { Accepted, Reply, Request, Response, SignedIn }
 import server/updates
 import server/verbs { Verbs }
 import ./scenes { CupRadius, Layout, Margin, Scene, SceneNumber, Side }
-import ./state { BinId, Waiting, database }
+import ./state { Bin, BinId, Waiting, database }
 
 pub fn add_routes(edit router: http.Router<Text>) {
   router.with(http.Options { max_body: scenes.max_bytes }, group => {
@@ -52,7 +52,23 @@ data Point { row: Int, column: Int, score: Int }
 data RankingReply is Json { bin: Text, scene: SceneNumber, status: Status, candidates: List<Point> }
 
 fn show_ranking(_: SignedIn<Text>, bin: BinId) -> RankingReply {
-  stored = error.found(database.state().bins.get(bin))
+  reply_for(bin, error.found(database.state().bins.get(bin)))
+}
+
+fn reply_for(bin: BinId, stored: Bin) -> RankingReply {
+  // A controller gets the whole stored ranking in its order, and no points until there is one.
+  claim result.bin == bin and result.scene == stored.scene_number()
+  claim if stored is :ranked(ranked) {
+    result.status is :ranked
+      and result.candidates.size == ranked.ranking.candidates.size
+      and every i, point in ranked.ranking.candidates {
+        sent = result.candidates[i]
+        sent.row == point.row and sent.column == point.column and sent.score == point.score
+      }
+  } else {
+    result.status is :scoring and result.candidates.is_empty()
+  }
+
   scene = stored.scene_number()
   match stored {
     :waiting(_) => RankingReply { bin, scene, status: :scoring, candidates: [] }

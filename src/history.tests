@@ -1,0 +1,96 @@
+// Compares the server with a plain record of each bin's newest scene, through drawn histories.
+import json { Json }
+import random
+import tasks
+import server/scenarios { becomes_true, kill, power_loss, start, wait }
+import ./clients { cell, cell_tokens, is_ranked, upload }
+import ./main { serve }
+import ./plain
+import ./rankings
+import ./samples { cluttered_bin }
+import ./scenes { Layout, Scene }
+
+with scenarios
+
+// Odd scenes take longer, so jobs overlap and end out of order.
+fn main() {
+  serve(scene => {
+    _ = tasks.sleep(if scene.number % 2 == 1 { 1500ms } else { 500ms })
+    rankings.rank(scene)
+  })
+}
+
+const bins = ["a", "b", "c"]
+
+data Point { row: Int, column: Int, score: Int }
+data Fetched is Json { bin: Text, scene: Int, status: Text, candidates: List<Point> }
+
+// What a bin should hold. Once its ranking has been fetched, only a newer scene may withdraw it.
+data Newest { scene: Scene, was_ranked: Bool = false }
+
+// Bins share their scene numbers but not their depths, so a ranking in the wrong bin would show.
+fn capture(bin: Int, number: Int, take_number: Int) -> Scene {
+  var rng = random.new(100 * bin + 10 * number + take_number)
+  layout = Layout { width: 11, height: 9, margin: 0, cup_radius: 2 }
+  Scene.from_upload(number, layout, cluttered_bin(layout, edit rng).depths)
+    else panic("each pixel has a depth")
+}
+
+fn expect_upload(sender: Str, bin: Str, scene: Scene, edit model: Map<Text, Newest>) {
+  reply = upload(cell(sender), bin, scene)
+  if model.get(bin) is some(newest) and scene.number <= newest.scene.number {
+    if scene.number < newest.scene.number {
+      expect reply.status() == 409 and reply.text_at("error") == "stale_scene"
+    } else if scene.depths != newest.scene.depths {
+      expect reply.status() == 409 and reply.text_at("error") == "number_reused"
+    } else {
+      expect reply.status() == 202
+    }
+  } else {
+    expect reply.status() == 202
+    model[bin] = Newest { scene }
+  }
+}
+
+fn expect_fetch(bin: Str, edit model: Map<Text, Newest>) {
+  reply = cell("east").get("/bins/{bin}/ranking")
+  expect reply.status() == if model.has(bin) { 200 } else { 404 }
+  edit newest = model.get(bin) else return
+  fetched = json.decode<Fetched>(reply.body)
+  expect fetched.bin == bin and fetched.scene == newest.scene.number
+
+  if fetched.status == "ranked" {
+    listed = fetched.candidates.map(point => (point.row, point.column, point.score))
+    expect listed == plain.ranking(newest.scene)
+    newest.was_ranked = true
+  } else {
+    expect fetched.status == "scoring" and fetched.candidates.is_empty() and not newest.was_ranked
+  }
+}
+
+test "each bin shows its own newest scene's ranking or none, and ends with it" (seed: Int) {
+  set_time_limit(120s)
+  var rng = random.new(seed), model = Map<Text, Newest>()
+  scenarios.run(main, settings: [cell_tokens, "WORKERS={1 + rng.below(3)}"], () => {
+    for step in 0..16 {
+      match rng.below(12) {
+        0 => {
+          if rng.below(2) == 0 { kill() } else { power_loss() }
+          start([])
+        }
+        1..=3 => wait(600ms)
+        else => {
+          bin = rng.below(3)
+          scene = capture(bin, step / 4 + rng.below(2), rng.below(2))
+          expect_upload(["north", "south"][rng.below(2)], bins[bin], scene, edit model)
+        }
+      }
+
+      for bin in bins { expect_fetch(bin, edit model) }
+    }
+
+    // This is too soon for a lost job to have been queued again.
+    expect becomes_true(7s, () => model.all((bin, newest) => is_ranked(bin, newest.scene.number)))
+    for bin in bins { expect_fetch(bin, edit model) }
+  })
+}
