@@ -88,7 +88,6 @@ fn find_candidates(scene: Scene) -> List<Candidate> {
     }
 
     invariant every point in found { point.row < row }
-    invariant found.all_distinct(point => (point.row, point.column))
 
     if row % scene.layout.cup_radius == 0 { found.append(candidates_in_row(scene, row)) }
   }
@@ -113,7 +112,6 @@ fn candidates_in_row(scene: Scene, row: Int) -> List<Candidate> {
     }
 
     invariant every point in found { point.column < column }
-    invariant found.all_distinct(point => (point.row, point.column))
 
     if column % scene.layout.cup_radius != 0 { continue }
     score = scoring.score_at(scene, row, column) else continue

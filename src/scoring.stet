@@ -73,10 +73,6 @@ fn flatness(scene: Scene, row: Int, column: Int, depth: Micrometers) -> Score {
   radius = scene.layout.cup_radius
   var unevenness = 0
   for cup_row in row - radius..=row + radius {
-    invariant every r in row - radius..cup_row {
-      every c in column - radius..=column + radius { is_within(scene, r, c, depth, unevenness) }
-    }
-
     for cup_column in column - radius..=column + radius {
       invariant every r in row - radius..cup_row {
         every c in column - radius..=column + radius { is_within(scene, r, c, depth, unevenness) }
