@@ -68,6 +68,18 @@ fn expect_fetch(bin: Str, edit model: Map<Text, Newest>) {
   }
 }
 
+test "bins that wait together with the same scene number each get their own ranking" {
+  var model = Map<Text, Newest>()
+  scenarios.run(main, settings: [cell_tokens, "WORKERS={each(1, 2, 3)}"], () => {
+    for at, bin in bins { expect_upload("north", bin, capture(at, 1, 0), edit model) }
+    wait(5s)
+    for bin in bins { expect_fetch(bin, edit model) }
+  })
+
+  expect model.all((_, newest) => newest.was_ranked)
+  expect Set.of(model.map((_, newest) => plain.ranking(newest.scene))).size == 3
+}
+
 test "each bin shows its own newest scene's ranking or none, and ends with it" (seed: Int) {
   set_time_limit(120s)
   var rng = random.new(seed), model = Map<Text, Newest>()

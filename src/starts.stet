@@ -14,6 +14,8 @@ pub fn Starts.new() -> Starts { Starts {} }
 
 // Whether the job has yet to start, or may be tried again.
 pub fn Starts.is_due(self, job: Job, now: MonotonicTime) -> Bool {
+  claim result == not (@started_at.get(job) is some(time) and now - time < 10s)
+
   started = @started_at.get(job) else return true
   now - started >= retry_after
 }
