@@ -65,16 +65,31 @@ On four cores, a 640 × 480 scene is ranked about 20 ms after its upload begins,
 
 ## What's proved, and what's tested
 
-Proved, given that the store library works as it says:
-- No route or job takes a bin back to an older scene, forgets a bin, or stores a ranking with any scene number but the bin's highest. A finished job's ranking is stored exactly when the bin is still waiting for that number.
-- A ranking has the number of the scene that was scored, and is sorted by score, highest first, then by row and by column.
-- No candidate lies on a missing depth or inside the margin, and every score is from 0 to 1000.
-- A point that's tried is left out only if the list has 256 that score at least as much.
+**Proved about the stored data,** given that the store library works as it says:
+- No route or job takes a bin back to an older scene, forgets a bin, stores a ranking with any scene number but the bin's highest, or takes a cell past 32 waiting scenes. These are also checked at each save.
+- A finished job's ranking is stored exactly when the bin is still waiting for that number.
+- A scene with a higher number is accepted unless it would be its cell's 33rd. One with a lower number is stale, and one with the same number is a repeat exactly when its hash is the same.
+- A reply holds the whole of the ranking that was read from the store, in its order, or no points if the scene is waiting.
 
-Only tested:
-- The score's formula, and the value of each of the 65,536 depths.
-- Reading requests and writing replies, and that a job saves its ranking under the right bin.
+These go by numbers and hashes. That a job scores its own bin's scene, that different scenes have different hashes, and that a route reads the bin that was asked for are only tested.
+
+**Proved about scoring,** for every scene:
+- A ranking has the number of the scene that was scored, and is sorted by score, highest first, then by row and by column.
+- It has at most 256 points, each one that's tried, and no place twice. A point that's tried is left out only if the list has 256 that come before it in that order.
+- No candidate lies on a missing depth or inside the margin, and every score is from 0 to 1000.
+- Each score follows the rule under Scores. One above 0 has no missing pixel under the cup, and none that's 10 mm or more above or below the point.
+- Scoring ends, and doesn't panic. It can still run out of memory.
+
+These stop at turning a 16-bit float into micrometers. That it gives the right depth and doesn't panic is tested, on all 65,536 patterns.
+
+**Proved about a worker's turn:** given the cell's waiting scenes, it starts one if any hasn't been started, and never one whose recorded start is under 10 seconds old. Listing those scenes, keeping that record and the order of the cells' turns, are only tested.
+
+**Only tested:**
+- Reading requests and writing JSON, and refusing callers without a token.
+- Each bin shows its own newest scene's ranking, through drawn histories of uploads, crashes and power losses.
+- A number can't be reused with another pixel, margin, cup radius or shape.
 - An accepted scene gets its ranking through crashes, power losses, a full disk and failed jobs.
-- One cell's backlog doesn't hold up another's scene, and a cell is held to 32 waiting scenes.
-- Controllers are told of changes, and callers without a token are refused.
+- Other cells' backlogs don't hold up a cell's scene for more than a round. That's tried with up to four cells, one to four workers, slow and quick scenes, and a cell that keeps replacing its scene.
+- Controllers are told of changes, and a cell is held to 100 streams.
+- A body over 16 MiB gets 413, and an upload gets 507 when the disk is full or bins have filled the memory.
 - The built server ranks the largest scene.
