@@ -1,4 +1,5 @@
-// Adds bins to the built server until its memory is full, which a scenario test can't do.
+// Fills the built server's memory, which a scenario test can't do: first with bins, and then with
+// the largest scenes.
 import exec
 import half { F16 }
 import json { Json }
@@ -10,14 +11,16 @@ data Ranking is Json { status: Text }
 
 const token: Literal = "north-0123456789abcdef"
 
-// Starts the server, and waits until it says that it's ready.
-fn start() -> exec.Child {
+// Starts the server with no data, and waits until it says that it's ready.
+fn start(memory: Setting, folder: Setting) -> exec.Child {
   program = settings.program("PROGRAM") else panic("PROGRAM isn't set")
   options = exec.Start {
     output: :pipe,
     settings: [
       exec.EnvVar { name: "CELL_TOKENS", value: "north:{token}" },
-      exec.EnvVar { name: "STET_MEMORY", value: "48M" },
+      exec.EnvVar { name: "STET_MEMORY", value: memory },
+      exec.EnvVar { name: "DATA", value: folder },
+      exec.EnvVar { name: "WORKERS", value: "4" },
     ],
     overrides: exec.any_environment(),
   }
@@ -27,10 +30,20 @@ fn start() -> exec.Child {
   server
 }
 
+fn stop(server: exec.Child) {
+  if exec.stop(server, :term, 30s) is not :exited(0) { panic("the server didn't stop cleanly") }
+}
+
+fn floor(pixels: Int) -> List<u8> {
+  var depths = List<u8>()
+  for _ in 0..pixels { depths.put_le16(F16.from_f64(1.0).bits()) }
+  depths
+}
+
 // Uploads a small floor, whose ranking is full, to one bin after another. Returns how many fitted.
 fn fill(api: web.Client) -> Int {
-  var depths = List<u8>(), bins = 0
-  for _ in 0..37 * 37 { depths.put_le16(F16.from_f64(1.0).bits()) }
+  var bins = 0
+  depths = floor(37 * 37)
   request = web.Request { method: "PUT", body: :bytes("application/octet-stream", depths) }
 
   for _ in 0..50_000 {
@@ -56,11 +69,8 @@ fn expect_ranked(api: web.Client, bin: Int) {
   panic("an accepted scene wasn't ranked")
 }
 
-fn main() {
-  url = settings.url("URL") else panic("URL isn't set")
-  api = web.Client { site: web.site(url), auth: web.bearer_from_secret(token, url) }
-  server = start()
-
+fn fill_with_bins(api: web.Client) {
+  server = start("48M", "bins")
   bins = fill(api)
   if bins < 1000 { panic("only {bins} bins fitted") }
   if api.send("/bins/{bins}/ranking", web.Request {}).status() != 404 {
@@ -68,5 +78,33 @@ fn main() {
   }
 
   for bin in 0..bins { expect_ranked(api, bin) }
-  if exec.stop(server, :term, 30s) is not :exited(0) { panic("the server didn't stop cleanly") }
+  stop(server)
+}
+
+// There's only just room to accept one of these, which leaves little for scoring it.
+fn fill_with_large_scenes(api: web.Client) {
+  server = start("152M", "large")
+  depths = floor(4096 * 2048)
+  request = web.Request { method: "PUT", body: :bytes("application/octet-stream", depths) }
+  var accepted = List<Int>()
+  for bin in 0..12 {
+    path: Url = "/bins/{bin}/scenes/1?width=4096&height=2048&margin=0&cup_radius=2"
+    status = api.send(path, request).status() else panic("an upload got no answer")
+    match status {
+      202 => accepted.push(bin)
+      500 | 503 | 507 => {}  // NOTES.md allows each of these for a large scene that doesn't fit.
+      else => panic("an upload got {status}")
+    }
+  }
+
+  if accepted.is_empty() { panic("no large scene fitted") }
+  for bin in accepted { expect_ranked(api, bin) }
+  stop(server)
+}
+
+fn main() {
+  url = settings.url("URL") else panic("URL isn't set")
+  api = web.Client { site: web.site(url), auth: web.bearer_from_secret(token, url) }
+  fill_with_bins(api)
+  fill_with_large_scenes(api)
 }
