@@ -1,4 +1,5 @@
 import random
+import tasks
 import ./plain
 import ./samples { cluttered_bin, empty_bin, scene_of, tiny }
 import ./scenes { Layout }
@@ -83,4 +84,17 @@ test "a cluttered bin of any shape gets the ranking that README.md describes" (s
   scene =
     cluttered_bin(Layout { width, height, margin: rng.below(8), cup_radius: radius }, edit rng)
   expect places(rank(scene)) == plain.ranking(scene)
+}
+
+// A scene is accepted if there's room to store it, which may leave little to rank it in.
+test "a scene of any shape is ranked in 128 KB of memory" (seed: Int) {
+  set_time_limit(120s)
+  var rng = random.new(seed)
+  width = 5 + rng.below(4092)
+  height = min(200_000 / width, 4096)
+  layout = Layout { width, height, margin: rng.below(3), cup_radius: 2 + rng.below(3) }
+  scene = cluttered_bin(layout, edit rng)
+
+  limits = tasks.Limits { memory: 128 << 10 }
+  expect tasks.isolated(limits, () => rank(scene).scene_number) == scene.number
 }
