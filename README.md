@@ -78,7 +78,7 @@ These go by numbers and hashes. That a job scores its own bin's scene, that diff
 - It has at most 256 points, each one that's tried, and no place twice. A point that's tried is left out only if the list has 256 that come before it in that order.
 - No candidate lies on a missing depth or inside the margin, and every score is from 0 to 1000.
 - Each score follows the rule under Scores. One above 0 has no missing pixel under the cup, and none that's 10 mm or more above or below the point.
-- Scoring ends, and doesn't panic. It can still run out of memory.
+- Scoring ends, and doesn't panic, unless memory runs out.
 
 These stop at turning a 16-bit float into micrometers. That it gives the right depth and doesn't panic is tested, on all 65,536 patterns.
 
@@ -92,4 +92,4 @@ These stop at turning a 16-bit float into micrometers. That it gives the right d
 - Other cells' backlogs don't hold up a cell's scene for more than a round. That's tried with up to four cells, one to four workers, slow and quick scenes, and a cell that keeps replacing its scene.
 - Controllers are told of changes, and a cell is held to 100 streams.
 - A body over 16 MiB gets 413, and an upload gets 507 when the disk is full or bins have filled the memory.
-- The built server ranks the largest scene.
+- Scoring takes at most 128 KB beyond the scene itself, and the built server ranks the largest scene even when there was only just room to accept it.

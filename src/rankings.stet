@@ -64,59 +64,76 @@ pub fn rank(scene: Scene) -> Ranking {
 
   claim result.candidates.size <= 256
 
-  var candidates = find_candidates(scene)
-  candidates.sort_with((a, b) => a.outranks(b))
-
-  // This is a copy, so that a stored ranking doesn't hold on to the whole list's memory.
-  Ranking { scene_number: scene.number, candidates: copy candidates.first_items(max_candidates) }
+  Ranking { scene_number: scene.number, candidates: best_candidates(scene) }
 }
 
 // Tries the points whose row and column are multiples of the cup's radius. So a larger cup has more
 // pixels under it but fewer points, and the work stays in step with the scene's size.
-fn find_candidates(scene: Scene) -> List<Candidate> {
-  claim every point in result { is_candidate(scene, point) }
-  claim every point: Candidate {
-    if is_candidate(scene, point) { result.has(point) }
-  }
+fn best_candidates(scene: Scene) -> List<Candidate> {
+  claim is_best_before(scene, scene.layout.height, 0, result)
 
-  claim result.all_distinct(point => (point.row, point.column))
-
-  var found = List<Candidate>()
+  var best = List<Candidate>()
   for row in 0..scene.layout.height {
-    invariant every point: Candidate {
-      if is_candidate(scene, point) and point.row < row { found.has(point) }
-    }
+    invariant is_best_before(scene, row, 0, best)
 
-    invariant every point in found { point.row < row }
-
-    if row % scene.layout.cup_radius == 0 { found.append(candidates_in_row(scene, row)) }
+    if row % scene.layout.cup_radius == 0 { try_row(scene, row, edit best) }
   }
 
-  found
+  best
 }
 
-fn candidates_in_row(scene: Scene, row: Int) -> List<Candidate> {
+fn try_row(scene: Scene, row: Int, edit best: List<Candidate>) {
   require 0 <= row < scene.layout.height, row % scene.layout.cup_radius == 0
-  claim every point in result { is_candidate(scene, point) and point.row == row }
-  claim result.all_distinct(point => (point.row, point.column))
-  claim every point: Candidate {
-    if is_candidate(scene, point) and point.row == row { result.has(point) }
-  }
+  proved require is_best_before(scene, row, 0, best)
+  claim is_best_before(scene, row + 1, 0, best)
 
-  var found = List<Candidate>()
   for column in 0..scene.layout.width {
-    invariant every point: Candidate {
-      if is_candidate(scene, point) and point.row == row and point.column < column {
-        found.has(point)
-      }
-    }
-
-    invariant every point in found { point.column < column }
+    invariant is_best_before(scene, row, column, best)
 
     if column % scene.layout.cup_radius != 0 { continue }
     score = scoring.score_at(scene, row, column) else continue
-    found.push(Candidate { row, column, score })
+    keep_if_best(edit best, Candidate { row, column, score })
+  }
+}
+
+// Whether `best` is the ranking of the points that are tried before this row and column.
+spec fn is_best_before(scene: Scene, row: Int, column: Int, best: [Candidate]) -> Bool {
+  is_shortlist(best)
+    and every point in best {
+      is_candidate(scene, point) and (point.row, point.column) < (row, column)
+    }
+    and every point: Candidate {
+      if is_candidate(scene, point) and (point.row, point.column) < (row, column) {
+        best.has(point) or is_beaten(point, best)
+      }
+    }
+}
+
+spec fn is_shortlist(best: [Candidate]) -> Bool {
+  best.size <= 256 and every j in 0..best.size {
+    every i in 0..j { comes_before(best[i], best[j]) }
+  }
+}
+
+spec fn is_beaten(point: Candidate, best: [Candidate]) -> Bool {
+  best.size == 256 and comes_before(best[255], point)
+}
+
+// A scene may have two million points, and there may not be memory for them all.
+fn keep_if_best(edit best: List<Candidate>, found: Candidate) {
+  proved require is_shortlist(best), not best.has(found)
+  claim is_shortlist(best)
+  claim every point in best { point == found or (old best).has(point) }
+  claim every point: Candidate {
+    if point == found or (old best).has(point) or is_beaten(point, old best) {
+      best.has(point) or is_beaten(point, best)
+    }
   }
 
-  found
+  if best.size == max_candidates {
+    if best[max_candidates - 1].outranks(found) { return }
+    best.truncate(max_candidates - 1)
+  }
+
+  best.insert(best.partition_point(point => point.outranks(found)), found)
 }
