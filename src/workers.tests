@@ -176,6 +176,28 @@ test "a ranking that can't be saved is worked out again" {
   })
 }
 
+// Keeps the north cell at its limit of 32 waiting scenes, for this many seconds.
+fn stay_busy(seconds: Int, edit uploads: Int) {
+  for _ in 0..seconds {
+    while upload(cell("north"), "n{uploads}", empty_bin(1)).status() == 202 { uploads += 1 }
+    wait(1s)
+  }
+}
+
+test "a failed job is tried again after its cell's 32 scenes, however long that has been busy" {
+  with_workers(1, () => {
+    var uploads = 0
+    stay_busy(120, edit uploads)
+    set_disk_fault(:full)
+    wait(1500ms)
+    set_disk_fault(:ok)
+
+    before_fault = uploads
+    stay_busy(10 + 32 + 2, edit uploads)
+    for i in 0..before_fault { expect is_ranked("n{i}", 1) }
+  })
+}
+
 test "a job that panics holds up no other, and is tried again" {
   sim.allow_panics(1)
   with_workers(1, () => {
