@@ -23,9 +23,9 @@ pub fn Starts.is_due(self, job: Job, now: MonotonicTime) -> Bool {
 // Chooses the job to run now that `queued` has reached a worker. `waiting` is its cell's waiting
 // scenes, oldest first.
 pub fn Starts.take_turn(edit self, queued: Job, waiting: [Job], now: MonotonicTime) -> Job? {
-  // A cell never loses a turn while it has a scene that hasn't been started.
+  // A cell never loses a turn while it has a scene to start, or to try again.
   claim if result is none {
-    every job in waiting { (old @started_at).has(job) }
+    every job in waiting { not (old self).is_due(job, now) }
   }
 
   // A turn goes to a waiting scene, and not to one that another worker has just started.

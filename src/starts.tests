@@ -1,3 +1,5 @@
+import random
+
 fn job(bin: Str) -> Job { Job { cell: "north", bin, scene_number: 1 } }
 
 test "a turn goes to its own scene if that's due, or else to the oldest that hasn't been started" {
@@ -22,4 +24,30 @@ test "a start is forgotten once it's old and its scene isn't waiting" {
   expect starts.started_at.keys() == waiting
   starts.forget_ended(Set.of([job("a")]), now + 10s)
   expect starts.started_at.keys() == [job("a")]
+}
+
+// Scenes arrive, are replaced, fail and are ranked in any order, and a turn may come at any time.
+test "a scene that's due is passed over at most once for each other that waits with it" (
+  seed: Int,
+) {
+  var rng = random.new(seed), starts = Starts.new(), now = Clock.monotonic()
+  var waiting = List<Job>(), failed_at = Map<Job, MonotonicTime>(), passed_over = Map<Job, Int>()
+  places = 1 + rng.below(6)
+  for step in 0..200 {
+    now += 1s * rng.below(7)
+    if not waiting.is_empty() and rng.below(8) == 0 { _ = waiting.remove(rng.below(waiting.size)) }
+    if waiting.size < places and rng.below(8) > 0 { waiting.push(job("{step}")) }
+    if rng.below(2) == 0 { starts.forget_ended(Set.of(waiting), now) }
+
+    due = waiting.filter(it => not (failed_at.get(it) is some(time) and now - time < 10s))
+    chosen = starts.take_turn(job("{rng.below(step + 1)}"), waiting, now)
+    for other in due {
+      passed_over[other] = if other == chosen { 0 } else { (passed_over.get(other) else 0) + 1 }
+      expect passed_over[other] < places
+    }
+
+    started = chosen else continue
+    expect due.has(started)
+    if rng.below(3) == 0 { failed_at[started] = now } else { waiting.retain(it => it != started) }
+  }
 }
