@@ -20,8 +20,8 @@
 - A bin's id has 1 to 200 bytes and no slash, and a scene number is from 0 to 2^53 − 1. Others get 404, except that an encoded slash gets 400. A scene's sides are 1 to 4,096 pixels, and its margin is at most 4,096.
 - A margin that leaves no room for the cup gives an empty ranking, and not an error. Candidates that score 0 are listed if there's room.
 - A cell that has 32 scenes waiting may still replace one of its own.
-- A scene that's replaced before its turn is never scored. Its turn goes to the oldest of its cell's scenes that hasn't been started.
-- A job that hasn't stored its ranking about 10 seconds after it started is taken to have failed, and is queued again.
+- A scene that's replaced before its turn is never scored. A cell's turn goes to its scene that has been in line longest.
+- A job that hasn't stored its ranking about 10 seconds after it started is taken to have failed, and goes to the back of its cell's line.
 - A job that has started isn't interrupted, so a cell may wait for other cells' running jobs. If there are more busy cells than workers, it also waits for a round of turns, which has up to two jobs for each busy cell. Turns count jobs, and not the time that they take.
 - Changes that come close together may be reported by one event. A controller may listen to a bin that has had no scene yet, and each cell may have 100 streams open. Another gets 429.
 - Bins are never deleted, and only the server's memory limits their number. When memory or the disk is full, uploads get 507, and a waiting scene stays until there's room to save its ranking. A large scene that uses up the memory as it's read or saved may get 500 or 503 instead.

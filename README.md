@@ -82,13 +82,13 @@ These go by numbers and hashes. That a job scores its own bin's scene, that diff
 
 These stop at turning a 16-bit float into micrometers. That it gives the right depth and doesn't panic is tested, on all 65,536 patterns.
 
-**Proved about a worker's turn:** given the cell's waiting scenes, it starts one if any hasn't been started, and never one whose recorded start is under 10 seconds old. Listing those scenes, keeping that record and the order of the cells' turns, are only tested.
+**Proved about a worker's turn:** given the cell's waiting scenes, it starts the one that has been due longest, if any is due. A scene that it starts isn't due again for 10 seconds. Listing those scenes, keeping that record between turns and the order of the cells' turns are only tested.
 
 **Only tested:**
 - Reading requests and writing JSON, and refusing callers without a token.
 - Each bin shows its own newest scene's ranking, through drawn histories of uploads, crashes and power losses.
 - A number can't be reused with another pixel, margin, cup radius or shape.
-- An accepted scene gets its ranking through crashes, power losses, a full disk and failed jobs.
+- An accepted scene gets its ranking through crashes, power losses, a full disk and failed jobs. A failed job is tried again however busy its cell is.
 - Other cells' backlogs don't hold up a cell's scene for more than a round. That's tried with up to four cells, one to four workers, slow and quick scenes, and a cell that keeps replacing its scene.
 - Controllers are told of changes, and a cell is held to 100 streams.
 - A body over 16 MiB gets 413, and an upload gets 507 when the disk is full or bins have filled the memory.

@@ -2,28 +2,29 @@ import random
 
 fn job(bin: Str) -> Job { Job { cell: "north", bin, scene_number: 1 } }
 
-test "a turn goes to its own scene if that's due, or else to the oldest that hasn't been started" {
+test "a turn goes to the scene that has been due longest" {
   var starts = Starts.new()
   (now, waiting) = (Clock.monotonic(), [job("a"), job("b"), job("c")])
-  expect starts.take_turn(job("b"), waiting, now) == job("b")
-  expect starts.take_turn(job("replaced"), waiting, now) == job("a")
-  expect starts.take_turn(job("b"), waiting, now + 9s) == job("c")
-  expect starts.take_turn(job("b"), waiting, now + 9s) is none
+  expect starts.take_turn(waiting, now) == job("a")
+  expect starts.take_turn(waiting, now + 1s) == job("b")
 
-  // A failed job is tried again, but only in a turn of its own.
-  expect starts.take_turn(job("replaced"), waiting, now + 10s) is none
-  expect starts.take_turn(job("b"), waiting, now + 10s) == job("b")
+  // A failed job is tried again after the scenes that were in line, and before later ones.
+  later = [job("a"), job("b"), job("c"), job("d")]
+  for bin in ["c", "a", "b", "d"] { expect starts.take_turn(later, now + 12s) == job(bin) }
+
+  expect starts.take_turn(later, now + 21s) is none
+  expect starts.take_turn(later, now + 22s) == job("a")
 }
 
 test "a start is forgotten once it's old and its scene isn't waiting" {
   var starts = Starts.new()
   (now, waiting) = (Clock.monotonic(), [job("a"), job("b")])
-  for queued in waiting { _ = starts.take_turn(queued, waiting, now) }
+  for _ in waiting { _ = starts.take_turn(waiting, now) }
 
   starts.forget_ended(Set.of([job("a")]), now + 9s)
-  expect starts.started_at.keys() == waiting
+  expect starts.due_at.keys() == waiting
   starts.forget_ended(Set.of([job("a")]), now + 10s)
-  expect starts.started_at.keys() == [job("a")]
+  expect starts.due_at.keys() == [job("a")]
 }
 
 // Scenes arrive, are replaced, fail and are ranked in any order, and a turn may come at any time.
@@ -40,7 +41,7 @@ test "a scene that's due is passed over at most once for each other that waits w
     if rng.below(2) == 0 { starts.forget_ended(Set.of(waiting), now) }
 
     due = waiting.filter(it => not (failed_at.get(it) is some(time) and now - time < 10s))
-    chosen = starts.take_turn(job("{rng.below(step + 1)}"), waiting, now)
+    chosen = starts.take_turn(waiting, now)
     for other in due {
       passed_over[other] = if other == chosen { 0 } else { (passed_over.get(other) else 0) + 1 }
       expect passed_over[other] < places

@@ -52,7 +52,7 @@ pub fn feed_queue() {
 pub fn run(count: Int, rank: concurrent fn(Frozen<Scene>) -> Ranking fails error.Error) {
   tasks.each_index(count, _ => work_queue.worker(Jobs, queued => {
     waiting = database.state().waiting_jobs_of(queued.cell)
-    job = Started.take_turn(queued, waiting, Clock.monotonic()) else return
+    job = Started.take_turn(waiting, Clock.monotonic()) else return
     scene = database.state().waiting_scene(job.bin, job.scene_number) else return
     save(job, rank(scene))
   }))
