@@ -156,6 +156,20 @@ test "a cell that captures faster than its turns come still gets them" {
   })
 }
 
+test "a cell with a full backlog gets no more turns than one that has two scenes waiting" {
+  with_workers(1, () => {
+    for i in 0..32 { _ = upload(cell("north"), "n{i}", empty_bin(1)) }
+    for name in ["south", "east", "dock"] {
+      for i in 0..2 { _ = upload(cell(name), "{name}{i}", empty_bin(1)) }
+    }
+
+    // That's the job that had started, and two rounds of the four cells.
+    wait(9500ms)
+    for name in ["south", "east", "dock"] { expect is_ranked("{name}1", 1) }
+    expect is_ranked("n2", 1) and not is_ranked("n3", 1)
+  })
+}
+
 test "a scene that waits in a long line is scored only once" {
   with_workers(2, () => {
     since = checkpoint()
