@@ -12,7 +12,7 @@
 3. No candidate lies on a pixel with missing depth, or inside the border margin.
 4. Every score lies between 0 and 1000.
 5. An accepted scene gets its ranking, even after a crash, unless a newer scene replaces it.
-6. One cell's backlog doesn't hold up the other cells.
+6. One cell's backlog doesn't hold up the other cells, or get it more turns than they have.
 7. A controller that's listening is told when its bin's ranking changes.
 
 ## Other rules
@@ -22,6 +22,6 @@
 - A cell that has 32 scenes waiting may still replace one of its own.
 - A scene that's replaced before its turn is never scored. A cell's turn goes to its scene that has been in line longest.
 - A job that hasn't stored its ranking about 10 seconds after it started is taken to have failed, and goes to the back of its cell's line.
-- A job that has started isn't interrupted, so a cell may wait for other cells' running jobs. If there are more busy cells than workers, it also waits for a round of turns, which has up to two jobs for each busy cell. Turns count jobs, and not the time that they take.
+- A job that has started isn't interrupted, so a cell may wait for other cells' running jobs. If there are more busy cells than workers, it also waits for a round of turns, which has one job for each busy cell. Turns count jobs, and not the time that they take.
 - Changes that come close together may be reported by one event. A controller may listen to a bin that has had no scene yet, and each cell may have 100 streams open. Another gets 429.
 - Bins are never deleted, and only the server's memory limits their number. When memory or the disk is full, uploads get 507, and a waiting scene stays until there's room to save its ranking. A large scene that uses up the memory as it's read or saved may get 500 or 503 instead.

@@ -90,6 +90,7 @@ These stop at turning a 16-bit float into micrometers. That it gives the right d
 - A number can't be reused with another pixel, margin, cup radius or shape.
 - An accepted scene gets its ranking through crashes, power losses, a full disk and failed jobs. A failed job is tried again however busy its cell is.
 - Other cells' backlogs don't hold up a cell's scene for more than a round. That's tried with up to four cells, one to four workers, slow and quick scenes, and a cell that keeps replacing its scene.
+- Busy cells whose scenes take equally long get equal turns, however many scenes each sends.
 - Controllers are told of changes, and a cell is held to 100 streams.
 - A body over 16 MiB gets 413, and an upload gets 507 when the disk is full or bins have filled the memory.
 - Scoring takes at most 128 KB beyond the scene itself, and the built server ranks the largest scene even when there was only just room to accept it.

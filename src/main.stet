@@ -16,6 +16,7 @@ import ./rankings { Ranking }
 import ./scenes { Scene }
 import ./starts { Starts }
 import ./state { database }
+import ./turns { Turns }
 import ./workers
 
 // CELL_TOKENS lists the cells, as name:token pairs, and WORKERS is how many scenes are scored at
@@ -35,6 +36,7 @@ pub fn serve(rank: concurrent fn(Frozen<Scene>) -> Ranking fails error.Error) {
   http_config.validate(host)
   with saved_state.Store = database.open(),
       workers.Jobs = work_queue.new(workers.queue_capacity),
+      workers.Queued = Turns.new(),
       workers.Started = Starts.new() {
     cores.each(config.core_count(port), _ => {
       http.serve(
@@ -47,6 +49,7 @@ pub fn serve(rank: concurrent fn(Frozen<Scene>) -> Ranking fails error.Error) {
           bins.add_routes(edit router)
           router.health("/healthz", () => true)
           router.background(() => workers.feed_queue())
+          router.background(() => workers.recover_lost_turns())
           router.background(() => workers.run(worker_count, rank))
         },
         store: database.upkeep(),

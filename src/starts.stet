@@ -1,7 +1,6 @@
 // When each waiting scene is due to start, and so which scene a cell's turn goes to.
 //
-// A job can't be taken out of the work queue. By its turn, its scene may have been replaced, or
-// started in an earlier turn. So a scene is only chosen once the turn has come.
+// A scene may be replaced while its cell waits, so one is only chosen once the turn has come.
 import ./state { Job }
 
 // A job that hasn't stored its ranking this long after it started is taken to have failed.

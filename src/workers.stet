@@ -12,35 +12,23 @@ import ./rankings { Ranking }
 import ./scenes { Scene }
 import ./starts { Starts }
 import ./state { Job, database }
+import ./turns { Turn, Turns }
 
-pub locked port Jobs = work_queue.Queue<Job, ()>
+pub locked port Jobs = work_queue.Queue<Turn, ()>
+pub locked port Queued = Turns { ask, arrive, forget_if_any_lost }
 pub locked port Started = Starts { is_due, take_turn, forget_ended }
 
-// A job is small, and doesn't hold its scene.
+// A cell only needs one place.
 pub const queue_capacity = 1_000_000
-
-// A scene that's still waiting this long after it was queued is queued again, in case its job
-// failed. If it was only in a long line, the extra job is a spare turn for its cell.
-const requeue_after = 10s
 
 // Runs until the server stops.
 pub fn feed_queue() {
-  var queued_at = Map<Job, MonotonicTime>(), tenants = Map<Text, Int>()
   while not tasks.is_canceled() {
     waiting = database.state().waiting_jobs()
-    still_waiting = Set.of(waiting)
     now = Clock.monotonic()
-    queued_at.retain((job, time) => still_waiting.has(job) and now - time < requeue_after)
-    Started.forget_ended(still_waiting, now)
-
+    Started.forget_ended(Set.of(waiting), now)
     for job in waiting {
-      if queued_at.has(job) or not Started.is_due(job, now) { continue }
-
-      // The queue gives turns by tenant. The number 0 would mean no tenant.
-      next_tenant = tenants.size + 1
-      runtime.set_tenant(tenants.get_or_insert(job.cell, next_tenant))
-      work_queue.add(Jobs, job) catch _ { continue }  // It's full, so this waits for a later round.
-      queued_at[job] = now
+      if Started.is_due(job, now) { queue_turn(job.cell) }
     }
 
     news = database.watch(state => state.waiting_jobs() != waiting)
@@ -48,11 +36,25 @@ pub fn feed_queue() {
   }
 }
 
+// Runs until the server stops. A turn that's just reaching a worker looks lost too, which gives
+// each cell a spare one, so this doesn't look often.
+pub fn recover_lost_turns() {
+  while tasks.sleep(10s) is :woke { Queued.forget_if_any_lost(Jobs.waiting()) }
+}
+
+fn queue_turn(cell: Text) {
+  turn = Queued.ask(cell) else return
+  runtime.set_tenant(turn.tenant)
+  work_queue.add(Jobs, turn)
+}
+
 // Runs `count` workers until the server stops.
 pub fn run(count: Int, rank: concurrent fn(Frozen<Scene>) -> Ranking fails error.Error) {
-  tasks.each_index(count, _ => work_queue.worker(Jobs, queued => {
-    waiting = database.state().waiting_jobs_of(queued.cell)
+  tasks.each_index(count, _ => work_queue.worker(Jobs, turn => {
+    Queued.arrive(turn)
+    waiting = database.state().waiting_jobs_of(turn.cell)
     job = Started.take_turn(waiting, Clock.monotonic()) else return
+    queue_turn(turn.cell)  // Another worker may be free for the cell's next scene.
     scene = database.state().waiting_scene(job.bin, job.scene_number) else return
     save(job, rank(scene))
   }))

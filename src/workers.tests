@@ -93,9 +93,9 @@ fn flood() {
   }
 }
 
-// The queue gives every other turn to its oldest job, so a round of four cells has up to eight.
-// This is the longest that a fourth cell's scene should wait during a flood.
-fn one_round(workers: Int) -> Duration { 3s * 8 / workers }
+// The longest that a fourth cell's scene should wait during a flood: for a job that's running, and
+// one turn of each other cell. The extra second is for its own upload and ranking.
+fn one_round(workers: Int) -> Duration { 3s * 4 / workers + 1s }
 
 test "a quick scene waits for one round of other cells' slow ones, and not for their backlogs" {
   workers = each(1, 2, 4)
