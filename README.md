@@ -68,10 +68,10 @@ On four cores, a 640 × 480 scene is ranked about 20 ms after its upload begins,
 **Proved about the stored data,** given that the store library works as it says:
 - No route or job takes a bin back to an older scene, forgets a bin, stores a ranking with any scene number but the bin's highest, or takes a cell past 32 waiting scenes. These are also checked at each save.
 - A finished job's ranking is stored exactly when the bin is still waiting for that number.
-- A scene with a higher number is accepted unless it would be its cell's 33rd. One with a lower number is stale, and one with the same number is a repeat exactly when its hash is the same.
+- A scene with a higher number is accepted unless it would be its cell's 33rd, or can't be saved. One with a lower number is stale, and one with the same number is a repeat exactly when its hash is the same.
 - A reply holds the whole of the ranking that was read from the store, in its order, or no points if the scene is waiting.
 
-These go by numbers and hashes. That a job scores its own bin's scene, that different scenes have different hashes, and that a route reads the bin that was asked for are only tested.
+These go by numbers and hashes. That a job scores its own bin's scene, that different scenes have different hashes, that each waiting scene counts toward its own cell's 32, and that a route reads the bin that was asked for are only tested.
 
 **Proved about scoring,** for every scene:
 - A ranking has the number of the scene that was scored, and is sorted by score, highest first, then by row and by column.

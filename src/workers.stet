@@ -67,7 +67,7 @@ pub fn rank_on_helper_thread(scene: Frozen<Scene>) -> Ranking {
 
 fn save(job: Job, ranking: Ranking) {
   database.change(rules.no_caller(), (state, tx) => {
-    tx.allow_when_full()  // A ranking takes the place of its scene, which makes room.
+    tx.allow_when_full()  // A ranking replaces its scene, which is larger unless it's tiny.
     if not state.finish(job.bin, ranking) {
       tx.log_after_commit("discarded a ranking of scene {job.scene_number} of bin {job.bin}")
     }
