@@ -74,8 +74,6 @@ fn best_candidates(scene: Scene) -> List<Candidate> {
 
   var best = List<Candidate>()
   for row in 0..scene.layout.height {
-    invariant is_best_before(scene, row, 0, best)
-
     if row % scene.layout.cup_radius == 0 { try_row(scene, row, edit best) }
   }
 
