@@ -7,7 +7,7 @@
 - **What are the units and the weights?** SPEC.md gives none. Depths are taken as meters from a camera above the bin. The formula in README.md is our own, and hasn't been tuned on a real cell.
 - **Should a refused scene withdraw the old ranking?** It doesn't. After a 429 or a 507 the bin still says `ranked`, with points from before its items moved, and a late scene with a lower number can still be accepted. Recording the refused number would stop both, but leave the bin with no ranking until the cell sends it again.
 - **Should old bins be forgotten?** They aren't, and each takes about 7 KB. Once they fill the memory, uploads are refused until the server is given more. Scenes of under about 3,000 pixels are smaller than their rankings, so those that were waiting then can stay unranked until that too, despite rule 5. Forgetting a bin would let a stale scene back in.
-- **Should cells share turns, or time?** They share turns, so a cell with the largest scenes gets up to 30 times the work of one at 640 × 480. The alternative is to charge each turn by its pixels.
+- **Should cells share turns, or time?** They share turns, so a cell with the largest scenes gets about 25 times the scoring time of one at 640 × 480. The alternative is to charge each turn by its pixels.
 - **Is 10 seconds enough for a job?** One that takes longer is started again beside the first, which wastes work but changes no answer. The largest scene takes under a second, so that needs `WORKERS` to be many times the number of cores. The alternative is to track which jobs are still running.
 
 ## Rules that must always hold
