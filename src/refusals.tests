@@ -1,0 +1,131 @@
+// What a bin shows once the server has turned its newest scene away.
+import tasks
+import server/scenarios { Reply, becomes_true, checkpoint, kill, start, wait }
+import ./clients { cell, cell_tokens, is_ranked, upload }
+import ./main { serve }
+import ./rankings
+import ./samples { empty_bin, scene_of }
+import ./scenes { Layout, Scene, SceneNumber }
+
+with scenarios
+
+// Every scene takes three seconds, so a backlog lasts.
+fn main() {
+  serve(scene => {
+    _ = tasks.sleep(3s)
+    rankings.rank(scene)
+  })
+}
+
+fn with_server(scenario: fn()) {
+  scenarios.run(
+    main,
+    settings: [cell_tokens + ",west:west-0123456789abcdef", "WORKERS=2"],
+    scenario,
+  )
+}
+
+fn flat(number: SceneNumber, meters: F64 = 1.0) -> Scene {
+  scene_of(Layout { width: 64, height: 48, margin: 2, cup_radius: 4 }, number, (_, _) => meters)
+}
+
+// Gives the east cell 32 waiting scenes. `fillers` counts the bins that have been used for that.
+fn fill_east(edit fillers: Int) {
+  while upload(cell("east"), "filler{fillers}", empty_bin(1)).status() == 202 { fillers += 1 }
+}
+
+fn expect_error(reply: Reply, status: Int, code: Str) {
+  expect reply.status() == status and reply.text_at("error") == code
+}
+
+fn expect_no_points(bin: Str, number: Int, status: Str) {
+  reply = cell("west").get("/bins/{bin}/ranking")
+  expect reply.status() == 200
+  expect reply.body
+    == "\{\"bin\":\"{bin}\",\"scene\":{number},\"status\":\"{status}\",\"candidates\":[]}"
+}
+
+fn expect_flat_ranking(bin: Str, number: Int) {
+  expect becomes_true(10s, () => is_ranked(bin, number))
+  reply = cell("west").get("/bins/{bin}/ranking")
+  expect reply.int_at("candidates.size") == 117
+  expect reply.json_at("candidates.0") == `{"row":24,"column":24,"score":406}`
+}
+
+test "a scene that gets 429 withdraws the old ranking, and its number may be sent again" {
+  var fillers = 0
+  with_server(() => {
+    (east, west) = (cell("east"), cell("west"))
+    expect upload(east, "A", flat(5)).status() == 202
+    expect_flat_ranking("A", 5)
+    before_kill = west.stream("/bins/A/events")
+    expect before_kill.read_for(200ms).size == 1
+
+    fill_east(edit fillers)
+    refusal = upload(east, "A", flat(7))
+    expect_error(refusal, 429, "backlog_full")
+    expect refusal.header("retry-after") == "1" and not refusal.contains("x-partly-done")
+    expect_no_points("A", 7, "refused")
+    expect before_kill.next(200ms).header("event") == "changed"
+
+    // That lasts, and keeps a late scene out.
+    kill()
+    start([])
+    expect_no_points("A", 7, "refused")
+    late = upload(west, "A", flat(6))
+    expect_error(late, 409, "stale_scene")
+    expect late.text_at("message") == "the bin is at scene 7"
+
+    // A second refusal changes nothing.
+    live = west.stream("/bins/A/events")
+    expect live.read_for(200ms).size == 1
+    fill_east(edit fillers)
+    expect_error(upload(east, "A", flat(7)), 429, "backlog_full")
+    expect live.read_for(2s).is_empty()
+    expect_no_points("A", 7, "refused")
+
+    // The first upload of that number to be accepted is its scene, whatever its pixels.
+    expect upload(west, "A", flat(7, meters: 2.0)).status() == 202
+    expect live.next(200ms).header("event") == "changed"
+    expect_no_points("A", 7, "scoring")
+    expect_flat_ranking("A", 7)
+    expect_error(upload(west, "A", flat(7)), 409, "number_reused")
+
+    // None of these is turned away for lack of room, so the ranking stays.
+    fill_east(edit fillers)
+    expect upload(east, "A", flat(7, meters: 2.0)).status() == 202
+    expect is_ranked("A", 7)
+    expect_error(upload(east, "A", flat(4)), 409, "stale_scene")
+    expect is_ranked("A", 7)
+    path = "/bins/A/scenes/8?width=64&height=48&margin=2"
+    expect_error(east.call_with_bytes("PUT", path, flat(8).depths[1..]), 400, "wrong_size")
+    expect is_ranked("A", 7)
+  })
+}
+
+test "a job that's running when a newer scene gets 429 throws its result away" {
+  var fillers = 0
+  with_server(() => {
+    since = checkpoint()
+    expect upload(cell("west"), "B", flat(1)).status() == 202
+    wait(1s)
+    fill_east(edit fillers)
+    expect_error(upload(cell("east"), "B", flat(2)), 429, "backlog_full")
+    expect becomes_true(3s, () => since.was_logged("discarded a ranking of scene 1"))
+    expect_no_points("B", 2, "refused")
+  })
+}
+
+test "a bin's first scene may be refused, and a higher number then works as ever" {
+  var fillers = 0
+  with_server(() => {
+    fill_east(edit fillers)
+    expect_error(upload(cell("east"), "C", flat(3)), 429, "backlog_full")
+    expect_no_points("C", 3, "refused")
+
+    wait(1m)
+    expect_no_points("C", 3, "refused")
+    expect upload(cell("east"), "C", flat(4)).status() == 202
+    expect_flat_ranking("C", 4)
+  })
+}
