@@ -1,4 +1,5 @@
 // Compares the server with a plain record of each bin's newest scene, through drawn histories.
+import error
 import json { Json }
 import random
 import tasks
@@ -7,17 +8,27 @@ import ./clients { cell, cell_tokens, is_ranked, upload }
 import ./main { serve }
 import ./plain
 import ./rankings
-import ./samples { cluttered_bin }
+import ./samples { cluttered_bin, empty_bin }
 import ./scenes { Layout, Scene }
 
 with scenarios
 
+const never_ranked = 99
+
 // Odd scenes take longer, so jobs overlap and end out of order.
 fn main() {
   serve(scene => {
+    if scene.number == never_ranked { fail error.unavailable("this scene is only a filler") }
     _ = tasks.sleep(if scene.number % 2 == 1 { 1500ms } else { 500ms })
     rankings.rank(scene)
   })
+}
+
+// From then on, the dock cell has no room for another scene.
+fn fill_dock() {
+  for i in 0..32 {
+    expect upload(cell("dock"), "filler{i}", empty_bin(never_ranked)).status() == 202
+  }
 }
 
 const bins = ["a", "b", "c"]
@@ -26,7 +37,7 @@ data Point { row: Int, column: Int, score: Int }
 data Fetched is Json { bin: Text, scene: Int, status: Text, candidates: List<Point> }
 
 // What a bin should hold. Once its ranking has been fetched, only a newer scene may withdraw it.
-data Newest { scene: Scene, was_ranked: Bool = false }
+data Newest { scene: Scene, is_refused: Bool = false, was_ranked: Bool = false }
 
 // Bins share their scene numbers but not their depths, so a ranking in the wrong bin would show.
 fn capture(bin: Int, number: Int, take_number: Int) -> Scene {
@@ -38,14 +49,19 @@ fn capture(bin: Int, number: Int, take_number: Int) -> Scene {
 
 fn expect_upload(sender: Str, bin: Str, scene: Scene, edit model: Map<Text, Newest>) {
   reply = upload(cell(sender), bin, scene)
-  if model.get(bin) is some(newest) and scene.number <= newest.scene.number {
-    if scene.number < newest.scene.number {
-      expect reply.status() == 409 and reply.text_at("error") == "stale_scene"
-    } else if scene.depths != newest.scene.depths {
+  if model.get(bin) is some(newest) and scene.number < newest.scene.number {
+    expect reply.status() == 409 and reply.text_at("error") == "stale_scene"
+  } else if model.get(bin) is some(newest)
+      and scene.number == newest.scene.number
+      and not newest.is_refused {
+    if scene.depths != newest.scene.depths {
       expect reply.status() == 409 and reply.text_at("error") == "number_reused"
     } else {
       expect reply.status() == 202
     }
+  } else if sender == "dock" {
+    expect reply.status() == 429 and reply.text_at("error") == "backlog_full"
+    model[bin] = Newest { scene, is_refused: true }
   } else {
     expect reply.status() == 202
     model[bin] = Newest { scene }
@@ -59,7 +75,9 @@ fn expect_fetch(bin: Str, edit model: Map<Text, Newest>) {
   fetched = json.decode<Fetched>(reply.body)
   expect fetched.bin == bin and fetched.scene == newest.scene.number
 
-  if fetched.status == "ranked" {
+  if newest.is_refused {
+    expect fetched.status == "refused" and fetched.candidates.is_empty()
+  } else if fetched.status == "ranked" {
     listed = fetched.candidates.map(point => (point.row, point.column, point.score))
     expect listed == plain.ranking(newest.scene)
     newest.was_ranked = true
@@ -84,6 +102,7 @@ test "each bin shows its own newest scene's ranking or none, and ends with it" (
   set_time_limit(120s)
   var rng = random.new(seed), model = Map<Text, Newest>()
   scenarios.run(main, settings: [cell_tokens, "WORKERS={1 + rng.below(3)}"], () => {
+    fill_dock()
     for step in 0..16 {
       match rng.below(12) {
         0 => {
@@ -94,7 +113,7 @@ test "each bin shows its own newest scene's ranking or none, and ends with it" (
         else => {
           bin = rng.below(3)
           scene = capture(bin, step / 4 + rng.below(2), rng.below(2))
-          expect_upload(["north", "south"][rng.below(2)], bins[bin], scene, edit model)
+          expect_upload(["north", "south", "dock"][rng.below(3)], bins[bin], scene, edit model)
         }
       }
 
@@ -102,7 +121,39 @@ test "each bin shows its own newest scene's ranking or none, and ends with it" (
     }
 
     // This is too soon for a lost job to have been queued again.
-    expect becomes_true(7s, () => model.all((bin, newest) => is_ranked(bin, newest.scene.number)))
+    expect becomes_true(
+      7s,
+      () => model.all((bin, newest) => newest.is_refused or is_ranked(bin, newest.scene.number)),
+    )
     for bin in bins { expect_fetch(bin, edit model) }
+  })
+}
+
+// Each run has a different fault, and the uploads arrive in another order.
+test "whatever fails, a bin never shows a scene that's older than one that got 429" {
+  set_time_limit(120s)
+  scenarios.run(main, settings: [cell_tokens, "WORKERS=2"], () => {
+    fill_dock()
+    expect upload(cell("north"), "a", capture(0, 1, 0)).status() == 202
+    expect becomes_true(2s, () => is_ranked("a", 1))
+
+    uploads = [("dock", 4), ("dock", 4), ("north", 2), ("south", each(3, 4, 6))]
+    replies = simulate(() => {
+      tasks.map(uploads, ((sender, number)) => upload(cell(sender), "a", capture(0, number, 0)))
+    })
+
+    power_loss()
+    start([])
+    for at, (_, number) in uploads {
+      if replies[at].end is :status(202 | 429) {
+        expect cell("east").get("/bins/a/ranking").int_at("scene") >= number
+      }
+    }
+
+    // Nor does a refusal cost a scene that's as new its ranking.
+    (_, souths) = uploads[3]
+    if souths >= 4 and replies[3].end is :status(202) {
+      expect becomes_true(7s, () => is_ranked("a", souths))
+    }
   })
 }
