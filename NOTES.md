@@ -5,22 +5,23 @@
 - **Does a bin belong to one cell?** Bins travel, so we assume not. All cells share one set of bin ids, and any cell may upload or fetch any bin. Warehouses that mustn't see each other's bins each need their own server.
 - **What if a scene counter restarts, or jumps ahead by mistake?** A bin's highest number is never forgotten, so lower ones are refused for good. The refusal says which number to beat. Cells that share a bin need one sequence, such as the capture time in milliseconds.
 - **What are the units and the weights?** SPEC.md gives none. Depths are taken as meters from a camera above the bin. The formula in README.md is our own, and hasn't been tuned on a real cell.
-- **Should a refused scene withdraw the old ranking?** It doesn't. After a 429 or a 507 the bin still says `ranked`, with points from before its items moved, and a late scene with a lower number can still be accepted. Recording the refused number would stop both, but leave the bin with no ranking until the cell sends it again.
 - **Should old bins be forgotten?** They aren't, and each takes about 7 KB. Once they fill the memory, uploads are refused until the server is given more. Scenes of under about 3,000 pixels are smaller than their rankings, so those that were waiting then can stay unranked until that too, despite rule 5. Forgetting a bin would let a stale scene back in.
 - **Should cells share turns, or time?** They share turns, so a cell with the largest scenes gets about 25 times the scoring time of one at 640 × 480. The alternative is to charge each turn by its pixels.
 - **Is 10 seconds enough for a job?** One that takes longer is started again beside the first, which wastes work but changes no answer. The largest scene takes under a second, so that needs `WORKERS` to be many times the number of cores. The alternative is to track which jobs are still running.
 
 ## Rules that must always hold
-1. A bin's ranking always comes from the highest scene number received for that bin. A stale job never replaces a newer ranking.
+1. A bin's ranking always comes from the highest scene number received for that bin, whether that scene was accepted or refused. A stale job never replaces a newer ranking.
 2. A ranking is sorted by score, highest first, and then by row and by column.
 3. No candidate lies on a pixel with missing depth, or inside the border margin.
 4. Every score lies between 0 and 1000.
-5. An accepted scene gets its ranking, even after a crash, unless a newer scene replaces it.
+5. An accepted scene gets its ranking, even after a crash, unless a newer scene is received first.
 6. One cell's backlog doesn't hold up the other cells, or get it more turns than they have.
-7. A controller that's listening is told when its bin's ranking changes.
+7. A controller that's listening is told when its bin's number or status changes.
+8. Once a cell has been told 429 for a scene, that bin never again shows points from an older one, even after a crash.
+9. A refusal never takes away the ranking, or the place in line, of a scene with the same number or a higher one.
 
 ## Other rules
-- A scene only counts as received once it's accepted. After a refusal, such as 429, the bin keeps its earlier scene and ranking, so a controller should compare the ranking's `scene` with the one that it expects.
+- A 429 is only sent once its number is on disk. If that can't be saved, as for a new bin when memory is full, the cell gets 507 or another 5xx instead. The 429 for too many idempotency keys refuses its scene in the same way as `backlog_full`.
 - A bin's id has 1 to 200 bytes and no slash, and a scene number is from 0 to 2^53 − 1. Others get 404, except that `.`, `..`, an encoded slash, a control character, invalid UTF-8 or a `;` that isn't encoded gets 400. A scene's sides are 1 to 4,096 pixels, and its margin is at most 4,096.
 - Unknown names in a query are ignored, so a misspelled `cup_radius` gives a cup of 4.
 - A margin that leaves no room for the cup gives an empty ranking, and not an error. Candidates that score 0 are listed if there's room.

@@ -34,16 +34,24 @@ In another terminal, upload a 64 × 48 scene of a box on a bin's floor, fetch it
 | 400 | The query is wrong, or the body doesn't have two bytes for each pixel (`wrong_size`) |
 | 409 | The bin has a newer scene (`stale_scene`), or another with this number (`number_reused`) |
 | 413 | The body is over 16 MiB |
-| 429 | The cell has 32 scenes waiting already (`backlog_full`) |
+| 429 | The cell has 32 scenes waiting already (`backlog_full`). See Refused scenes |
 | 507 | The server's disk or memory is full |
 
-**`GET /bins/BIN/ranking`** returns the bin's newest scene number and its candidates, best first. Rows and columns count from 0. Until that scene is scored, `status` is `scoring` and the list is empty. A bin that has had no scene gets 404.
+**`GET /bins/BIN/ranking`** returns the bin's newest scene number and its candidates, best first. Rows and columns count from 0. Until that scene is scored, `status` is `scoring`, or `refused` if it was turned away, and the list is empty. A bin that has had no scene gets 404.
 
     {"bin":"A7","scene":1,"status":"ranked","candidates":[{"row":24,"column":28,"score":906},…]}
 
-**`GET /bins/BIN/events`** is a stream of server-sent events. It sends `changed` at once, and again when a new scene arrives or its ranking is stored. Fetch the ranking at each.
+**`GET /bins/BIN/events`** is a stream of server-sent events. It sends `changed` at once, and again whenever the bin's number or status changes. Fetch the ranking at each.
 
 `GET /healthz` is the only route that needs no token.
+
+## Refused scenes
+
+A scene that's turned away for lack of room has still been received, and its bin's items have moved. So by the time that a cell gets 429, the scene's number is on disk as the bin's highest, even if the bin had no scene:
+
+    {"bin":"A7","scene":7,"status":"refused","candidates":[]}
+
+The bin's older ranking or waiting scene is dropped, and lower numbers are stale. A refused bin doesn't count toward any cell's 32. Any cell may send the refused number again, and the first such upload that's accepted is that number's scene, whatever its pixels. One that's refused again changes nothing, and nor does an upload that gets 400, 401, 404, 409 or 413.
 
 ## Scores
 

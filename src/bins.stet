@@ -4,6 +4,7 @@ import json { Json }
 import server/http { Accepted, Reply, Request, Response, SignedIn }
 import server/updates
 import server/verbs { Verbs }
+import ./refusals
 import ./scenes { CupRadius, Layout, Margin, Scene, SceneNumber, Side }
 import ./state { Bin, BinId, Waiting, database }
 
@@ -44,10 +45,24 @@ fn upload(
       :backlog_full =>
         fail error.new(429, "this cell has too many scenes waiting", code: "backlog_full")
     }
-  })
+  }) catch e {
+    // A write that's refused saves nothing, so this takes a change of its own. If that fails, the
+    // cell gets its error and not the 429. The store has a 429 too, for too many idempotency keys.
+    if e.status == 429 { refusals.save(bin, number) }
+    fail e
+  }
 }
 
-type Status = scoring | ranked
+type Status = scoring | ranked | refused
+
+fn status_of(stored: Bin) -> Status {
+  match stored {
+    :waiting(_) => :scoring
+    :ranked(_) => :ranked
+    :refused(_) => :refused
+  }
+}
+
 data Point { row: Int, column: Int, score: Int }
 data RankingReply is Json { bin: Text, scene: SceneNumber, status: Status, candidates: List<Point> }
 
@@ -66,12 +81,13 @@ fn reply_for(bin: BinId, stored: Bin) -> RankingReply {
         sent.row == point.row and sent.column == point.column and sent.score == point.score
       }
   } else {
-    result.status is :scoring and result.candidates.is_empty()
+    result.status == (if stored is :refused(_) { :refused } else { :scoring })
+      and result.candidates.is_empty()
   }
 
-  scene = stored.scene_number()
+  (scene, status) = (stored.scene_number(), status_of(stored))
   match stored {
-    :waiting(_) => RankingReply { bin, scene, status: :scoring, candidates: [] }
+    :waiting(_) | :refused(_) => RankingReply { bin, scene, status, candidates: [] }
     :ranked(ranked) => {
       candidates = ranked.ranking.candidates.map(it => Point {
         row: it.row,
@@ -79,7 +95,7 @@ fn reply_for(bin: BinId, stored: Bin) -> RankingReply {
         score: it.score,
       })
 
-      RankingReply { bin, scene, status: :ranked, candidates }
+      RankingReply { bin, scene, status, candidates }
     }
   }
 }
@@ -88,7 +104,7 @@ fn reply_for(bin: BinId, stored: Bin) -> RankingReply {
 // number and status, so no change can be undone between two looks and go unreported.
 fn watch_ranking(cell: SignedIn<Text>, edit out: http.Stream, bin: BinId, request: Request) {
   updates.notify_on_change(request, cell.id, edit out, () => {
-    progress = database.state().bins.read(bin, it => (it.scene_number(), it is :ranked(_)))
+    progress = database.state().bins.read(bin, it => (it.scene_number(), status_of(it)))
     some(progress)  // A plain none would end the stream.
   })
 }

@@ -10,8 +10,9 @@ pub const max_waiting_per_cell = 32
 pub type BinId = Text where 1 <= it.size <= 200
 
 // A bin holds its newest scene or that scene's ranking, and never both. So a new scene withdraws
-// the old ranking, whose items may have moved, and a scored scene takes no more room.
-pub type Bin = waiting(Waiting) | ranked(Ranked)
+// the old ranking, whose items may have moved, and a scored scene takes no more room. If there was
+// no room for its newest scene, it holds just that scene's number.
+pub type Bin = waiting(Waiting) | ranked(Ranked) | refused(SceneNumber)
 
 pub data Waiting { cell: Text, received_at: Moment, scene: Frozen<Scene> }
 pub data Ranked { scene_digest: Digest, ranking: Ranking }
@@ -21,13 +22,16 @@ pub fn Bin.scene_number(self) -> SceneNumber {
   match self {
     :waiting(waiting) => waiting.scene.number
     :ranked(ranked) => ranked.ranking.scene_number
+    :refused(number) => number
   }
 }
 
-fn Bin.scene_digest(self) -> Digest {
+// A refused number doesn't stand for any scene yet.
+fn Bin.scene_digest(self) -> Digest? {
   match self {
     :waiting(waiting) => waiting.scene.digest
     :ranked(ranked) => ranked.scene_digest
+    :refused(_) => none
   }
 }
 
@@ -51,8 +55,8 @@ pub const database = saved_state.Database<State>.new()
 
 pub type Receipt = accepted | repeated | number_reused | stale(SceneNumber) | backlog_full
 
-// Makes the uploaded scene the bin's newest, unless the bin has had one with a number that's as
-// high.
+// Makes the uploaded scene the bin's newest, unless the bin has had a higher number, or has
+// accepted a scene with this one.
 pub fn State.receive(edit self, id: BinId, upload: Waiting) -> Receipt {
   claim @bins.differs_only_at(old @bins, id)
   claim if result is :accepted {
@@ -61,9 +65,11 @@ pub fn State.receive(edit self, id: BinId, upload: Waiting) -> Receipt {
     identical(@bins.row(id), (old @bins).row(id))
   }
 
-  // Only the cell's own backlog can keep a newer scene out.
+  // Only the cell's own backlog can keep out a newer scene, or one that's sent again after a
+  // refusal.
   claim (result is :accepted | :backlog_full)
-    == (upload.scene.number > ((old @bins).row(id)?.scene_number() else -1))
+    == (upload.scene.number > ((old @bins).row(id)?.scene_number() else -1)
+      or (old @bins).row(id) is some(:refused(number)) and number == upload.scene.number)
   claim if result is :accepted | :backlog_full {
     replaces_own = (old @bins).row(id) is some(:waiting(was)) and was.cell == upload.cell
     (result is :backlog_full) == ((old self).backlog(upload.cell) >= 32 and not replaces_own)
@@ -73,6 +79,8 @@ pub fn State.receive(edit self, id: BinId, upload: Waiting) -> Receipt {
   claim if (old @bins).row(id) is some(was) and upload.scene.number <= was.scene_number() {
     if upload.scene.number < was.scene_number() {
       result is :stale(newest) and newest == was.scene_number()
+    } else if was is :refused(_) {
+      result is :accepted | :backlog_full
     } else if upload.scene.digest == was.scene_digest() {
       result is :repeated
     } else {
@@ -83,14 +91,33 @@ pub fn State.receive(edit self, id: BinId, upload: Waiting) -> Receipt {
   scene = upload.scene
   if @bins.get(id) is some(bin) {
     if scene.number < bin.scene_number() { return :stale(bin.scene_number()) }
-    if scene.number == bin.scene_number() {
-      return if scene.digest == bin.scene_digest() { :repeated } else { :number_reused }
+    if scene.number == bin.scene_number() and bin.scene_digest() is some(digest) {
+      return if scene.digest == digest { :repeated } else { :number_reused }
     }
   }
 
   if not @has_room(id, upload.cell) { return :backlog_full }
   @bins.put(id, :waiting(upload))
   :accepted
+}
+
+// Records that there was no room for the bin's scene with this number.
+pub fn State.refuse(edit self, id: BinId, number: SceneNumber) {
+  claim @bins.differs_only_at(old @bins, id)
+  claim if number > ((old @bins).row(id)?.scene_number() else -1) {
+    @bins.row(id) is some(:refused(stored)) and stored == number
+  }
+
+  // The bin is left with nothing from an older scene.
+  claim @bins.row(id) is some(bin) and bin.scene_number() >= number
+
+  // A scene that's as new keeps its ranking, or its place in line.
+  claim if (old @bins).row(id) is some(was) and was.scene_number() >= number {
+    identical(@bins.row(id), (old @bins).row(id))
+  }
+
+  if @bins.get(id) is some(bin) and number <= bin.scene_number() { return }
+  @bins.put(id, :refused(number))
 }
 
 // How many of the cell's scenes are waiting.
@@ -162,20 +189,24 @@ pub State is saved_state.Stored {
 
     moves_forward = bins.all_changes(before.bins, (_, old_bin, new_bin) => {
       bin = new_bin else return false
-      was = old_bin else return bin is :waiting(_)
+      was = old_bin else return bin is not :ranked(_)
       match bin {
+        :refused(number) => number > was.scene_number()
+        :waiting(_) if was is :refused(number) => bin.scene_number() >= number
         :waiting(_) => bin.scene_number() > was.scene_number()
         :ranked(_) => was is :waiting(_) and bin.scene_number() == was.scene_number()
       }
     })
 
-    kept_order = tx.keeps_rule("a bin moves on to a newer scene, or to its ranking", moves_forward)
+    kept_order =
+      tx.keeps_rule("a bin moves on to a newer number, its scene or its ranking", moves_forward)
     proved require kept_order
 
     keeps_digest = bins.all_changes(before.bins, (_, old_bin, new_bin) => {
       bin = new_bin else return true
       was = old_bin else return true
-      bin.scene_number() != was.scene_number() or bin.scene_digest() == was.scene_digest()
+      digest = was.scene_digest() else return true
+      bin.scene_number() != was.scene_number() or bin.scene_digest() == digest
     })
 
     kept_digest = tx.keeps_rule("a scene number stands for one scene", keeps_digest)

@@ -56,6 +56,29 @@ test "a change to any one pixel makes another scene, before or after the first i
   expect upload(edit state, "a", 1) == :repeated
 }
 
+test "a refusal drops an older scene, and leaves one that's as new just as it was" {
+  var state = State {}
+  was = each(waiting_bin(5), ranked_bin(5), Bin.refused(5))
+  state.bins.put("a", was)
+  state.refuse("a", each(0, 4, 5))
+  expect state.bins.get("a") == was
+
+  state.refuse("a", 6)
+  expect state.bins.get("a") == Bin.refused(6) and state.waiting_jobs().is_empty()
+  expect not state.finish("a", rank(empty_bin(each(5, 6))))
+}
+
+test "a refused bin doesn't count toward any cell's 32, and frees its older scene's place" {
+  var state = State {}
+  for i in 0..40 { state.refuse("refused{i}", 1) }
+  for i in 0..32 { expect upload(edit state, "n{i}", 1) == :accepted }
+  expect upload(edit state, "refused0", 1) == :backlog_full
+
+  state.refuse("n0", 2)
+  expect upload(edit state, "refused0", 1) == :accepted
+  expect upload(edit state, "n0", 2) == :backlog_full
+}
+
 test "waiting scenes are listed oldest first, for all cells or for one" {
   var state = State {}
   for at, (cell, id) in [("north", "d"), ("south", "c"), ("north", "b"), ("north", "a")] {
@@ -83,6 +106,16 @@ test "no change takes a bin back to an older scene, or forgets it" {
   expect not is_allowed(was, waiting_bin(4))
   expect not is_allowed(was, :waiting(sent_by("south", 5)))
   expect not is_allowed(was, none)
+}
+
+test "no change refuses a number that the bin has had, or takes a refused bin back" {
+  was = each(waiting_bin(5), ranked_bin(5), Bin.refused(5))
+  expect is_allowed(was, Bin.refused(6)) and is_allowed(none, Bin.refused(0))
+  expect not is_allowed(was, Bin.refused(4))
+  expect not is_allowed(each(waiting_bin(5), ranked_bin(5)), Bin.refused(5))
+
+  expect is_allowed(Bin.refused(5), waiting_bin(each(5, 6)))
+  expect not is_allowed(Bin.refused(5), each(waiting_bin(4), ranked_bin(4), ranked_bin(5), none))
 }
 
 test "no change stores a ranking, except for the scene that's waiting" {

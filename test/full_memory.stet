@@ -7,7 +7,7 @@ import settings
 import tasks
 import web
 
-data Ranking is Json { status: Text }
+data Ranking is Json { scene: Int, status: Text }
 
 const token: Literal = "north-0123456789abcdef"
 
@@ -42,7 +42,7 @@ fn floor(pixels: Int) -> List<u8> {
 
 // Uploads a small floor, whose ranking is full, to one bin after another. Returns how many fitted.
 fn fill(api: web.Client) -> Int {
-  var bins = 0
+  var bins = 0, last_with_429 = -1
   depths = floor(37 * 37)
   request = web.Request { method: "PUT", body: :bytes("application/octet-stream", depths) }
 
@@ -51,13 +51,29 @@ fn fill(api: web.Client) -> Int {
     status = api.send(path, request).status() else panic("an upload got no answer")
     match status {
       202 => bins += 1
-      429 => { _ = tasks.sleep(10ms) }  // The uploads have got 32 ahead of the workers.
-      507 => return bins
+      429 => {  // The uploads have got 32 ahead of the workers.
+        last_with_429 = bins
+        _ = tasks.sleep(10ms)
+      }
+      507 => {
+        if last_with_429 == bins {
+          expect_bin(api, bins, 1, "refused")
+        } else if api.send("/bins/{bins}/ranking", web.Request {}).status() != 404 {
+          panic("the refused scene was stored")
+        }
+
+        return bins
+      }
       else => panic("an upload got {status}")
     }
   }
 
   panic("no upload got 507")
+}
+
+fn expect_bin(api: web.Client, bin: Int, scene: Int, status: Text) {
+  found = api.get_json<Ranking>("/bins/{bin}/ranking")
+  if found != Ranking { scene, status } { panic("bin {bin} is {found}") }
 }
 
 fn expect_ranked(api: web.Client, bin: Int) {
@@ -73,10 +89,6 @@ fn fill_with_bins(api: web.Client) {
   server = start("48M", "bins")
   bins = fill(api)
   if bins < 1000 { panic("only {bins} bins fitted") }
-  if api.send("/bins/{bins}/ranking", web.Request {}).status() != 404 {
-    panic("the refused scene was stored")
-  }
-
   for bin in 0..bins { expect_ranked(api, bin) }
   stop(server)
 }
