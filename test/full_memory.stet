@@ -47,7 +47,7 @@ fn fill(api: web.Client) -> Int {
   request = web.Request { method: "PUT", body: :bytes("application/octet-stream", depths) }
 
   for _ in 0..50_000 {
-    path: Url = "/bins/{bins}/scenes/1?width=37&height=37&margin=0&cup_radius=2"
+    path: Url = "/bins/{bins}/scenes/5?width=37&height=37&margin=0&cup_radius=2"
     status = api.send(path, request).status() else panic("an upload got no answer")
     match status {
       202 => bins += 1
@@ -57,7 +57,7 @@ fn fill(api: web.Client) -> Int {
       }
       507 => {
         if last_with_429 == bins {
-          expect_bin(api, bins, 1, "refused")
+          expect_bin(api, bins, 5, "refused")
         } else if api.send("/bins/{bins}/ranking", web.Request {}).status() != 404 {
           panic("the refused scene was stored")
         }
@@ -85,11 +85,29 @@ fn expect_ranked(api: web.Client, bin: Int) {
   panic("an accepted scene wasn't ranked")
 }
 
+fn upload(api: web.Client, bin: Int, number: Int, width: Int, height: Int) -> Int {
+  path: Url = "/bins/{bin}/scenes/{number}?width={width}&height={height}&margin=0"
+  request = web.Request {
+    method: "PUT",
+    body: :bytes("application/octet-stream", floor(width * height)),
+  }
+
+  api.send(path, request).status() else panic("an upload got no answer")
+}
+
 fn fill_with_bins(api: web.Client) {
   server = start("48M", "bins")
   bins = fill(api)
   if bins < 1000 { panic("only {bins} bins fitted") }
   for bin in 0..bins { expect_ranked(api, bin) }
+
+  // The first of these is read and can't be saved. There isn't the memory to read the second.
+  for bin, (width, height, status) in [(320, 240, 507), (4096, 2048, 503)] {
+    got = upload(api, bin, 7, width, height)
+    if got != status { panic("an upload got {got}") }
+    expect_bin(api, bin, 7, "refused")
+  }
+
   stop(server)
 }
 
