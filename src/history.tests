@@ -2,14 +2,15 @@
 import error
 import json { Json }
 import random
+import runtime
 import tasks
 import server/scenarios { becomes_true, kill, power_loss, start, wait }
 import ./clients { cell, cell_tokens, is_ranked, upload }
 import ./main { serve }
 import ./plain
 import ./rankings
-import ./samples { cluttered_bin, empty_bin }
-import ./scenes { Layout, Scene }
+import ./samples { cluttered_bin, empty_bin, scene_of }
+import ./scenes { Layout, Scene, SceneNumber }
 
 with scenarios
 
@@ -68,6 +69,32 @@ fn expect_upload(sender: Str, bin: Str, scene: Scene, edit model: Map<Text, Newe
   }
 }
 
+// The scene is larger than any that a bin holds, so there's no room for it.
+fn expect_upload_when_short_of_memory(
+  sender: Str,
+  bin: Str,
+  number: SceneNumber,
+  edit model: Map<Text, Newest>,
+) {
+  scene =
+    scene_of(Layout { width: 64, height: 48, margin: 0, cup_radius: 2 }, number, (_, _) => 1.0)
+  runtime.simulate_memory_shortage(true)
+  reply = upload(cell(sender), bin, scene)
+  runtime.simulate_memory_shortage(false)
+
+  newest = model.get(bin) else {
+    expect reply.status() == 507
+    return
+  }
+
+  if number < newest.scene.number or number == newest.scene.number and not newest.is_refused {
+    expect reply.status() == 409
+  } else {
+    expect reply.status() == if sender == "dock" { 429 } else { 507 }
+    model[bin] = Newest { scene, is_refused: true }
+  }
+}
+
 fn expect_fetch(bin: Str, edit model: Map<Text, Newest>) {
   reply = cell("east").get("/bins/{bin}/ranking")
   expect reply.status() == if model.has(bin) { 200 } else { 404 }
@@ -104,12 +131,16 @@ test "each bin shows its own newest scene's ranking or none, and ends with it" (
   scenarios.run(main, settings: [cell_tokens, "WORKERS={1 + rng.below(3)}"], () => {
     fill_dock()
     for step in 0..16 {
-      match rng.below(12) {
+      match rng.below(14) {
         0 => {
           if rng.below(2) == 0 { kill() } else { power_loss() }
           start([])
         }
         1..=3 => wait(600ms)
+        4 | 5 => {
+          (sender, bin) = (["north", "dock"][rng.below(2)], bins[rng.below(3)])
+          expect_upload_when_short_of_memory(sender, bin, step / 4 + rng.below(2), edit model)
+        }
         else => {
           bin = rng.below(3)
           scene = capture(bin, step / 4 + rng.below(2), rng.below(2))

@@ -85,17 +85,60 @@ fn expect_ranked(api: web.Client, bin: Int) {
   panic("an accepted scene wasn't ranked")
 }
 
-fn upload(api: web.Client, bin: Int, number: Int, width: Int, height: Int) -> Int {
-  path: Url = "/bins/{bin}/scenes/{number}?width={width}&height={height}&margin=0"
-  request = web.Request {
-    method: "PUT",
-    body: :bytes("application/octet-stream", floor(width * height)),
-  }
-
+fn send(api: web.Client, path: Url, depths: [u8]) -> Int {
+  request = web.Request { method: "PUT", body: :bytes("application/octet-stream", depths) }
   api.send(path, request).status() else panic("an upload got no answer")
 }
 
-fn fill_with_bins(api: web.Client) {
+fn upload(api: web.Client, bin: Int, number: Int, width: Int, height: Int) -> Int {
+  send(
+    api,
+    "/bins/{bin}/scenes/{number}?width={width}&height={height}&margin=0",
+    floor(width * height),
+  )
+}
+
+// Memory runs out at another step for each size: as the body is read, copied or saved. Uploads that
+// come together also take it from each other.
+fn send_every_size(api: web.Client, first_bin: Int, at_once: Int) {
+  var bin = first_bin, height = 1
+  while height <= 2048 {
+    tasks.each_index(at_once, i => match upload(api, bin + i, 7, 4096, height) {
+      202 => expect_ranked(api, bin + i)
+      500 | 503 | 507 => expect_bin(api, bin + i, 7, "refused")
+      status => panic("an upload got {status}")
+    })
+
+    bin += at_once
+    height *= 2
+  }
+}
+
+// These are too large to be read, so they get 503 before their own fault is found.
+fn send_uploads_that_change_nothing(api: web.Client, stranger: web.Client, bin: Int) {
+  depths = floor(4096 * 2048)
+  if send(stranger, "/bins/{bin}/scenes/7?width=4096&height=2048&margin=0", depths) != 401 {
+    panic("a stranger didn't get 401")
+  }
+
+  paths: List<Url> = [
+    "/bins/{bin}/scenes/4?width=4096&height=2048&margin=0",
+    "/bins/{bin}/scenes/5?width=4096&height=2048&margin=0",
+    "/bins/{bin}/scenes/7?width=4096&height=2047&margin=0",
+    "/bins/{bin}/scenes/7?width=4096&height=2048",
+    "/bins/{bin}/scenes/9007199254740992?width=4096&height=2048&margin=0",
+    "/bins/new/scenes/7?width=4096&height=2048&margin=0",
+  ]
+
+  for path in paths {
+    if send(api, path, depths) != 503 { panic("an upload didn't get 503") }
+  }
+
+  expect_bin(api, bin, 5, "ranked")
+  if api.send("/bins/new/ranking", web.Request {}).status() != 404 { panic("a new bin was stored") }
+}
+
+fn fill_with_bins(api: web.Client, stranger: web.Client) {
   server = start("48M", "bins")
   bins = fill(api)
   if bins < 1000 { panic("only {bins} bins fitted") }
@@ -108,6 +151,9 @@ fn fill_with_bins(api: web.Client) {
     expect_bin(api, bin, 7, "refused")
   }
 
+  send_uploads_that_change_nothing(api, stranger, bin: 2)
+  send_every_size(api, first_bin: 100, at_once: 1)
+  send_every_size(api, first_bin: 200, at_once: 4)
   stop(server)
 }
 
@@ -135,6 +181,6 @@ fn fill_with_large_scenes(api: web.Client) {
 fn main() {
   url = settings.url("URL") else panic("URL isn't set")
   api = web.Client { site: web.site(url), auth: web.bearer_from_secret(token, url) }
-  fill_with_bins(api)
+  fill_with_bins(api, stranger: web.Client { site: web.site(url) })
   fill_with_large_scenes(api)
 }
