@@ -33,9 +33,9 @@ In another terminal, upload a 64 × 48 scene of a box on a bin's floor, fetch it
 | 202 | The scene is on disk and will be scored. Sending the same scene again is harmless |
 | 400 | The query is wrong, or the body doesn't have two bytes for each pixel (`wrong_size`) |
 | 409 | The bin has a newer scene (`stale_scene`), or another with this number (`number_reused`) |
-| 413 | The body is over 16 MiB |
+| 413 | The body is over 16 MiB, or over a quarter of the server's memory limit |
 | 429 | The cell has 32 scenes waiting already (`backlog_full`). See Refused scenes |
-| 507 | The server's disk or memory is full |
+| 507 | The server's disk or memory is full. When memory is short, an upload may get 500 or 503 instead. See Refused scenes |
 
 **`GET /bins/BIN/ranking`** returns the bin's newest scene number and its candidates, best first. Rows and columns count from 0. Until that scene is scored, `status` is `scoring`, or `refused` if it was turned away, and the list is empty. A bin that has had no scene gets 404.
 
@@ -52,6 +52,10 @@ A scene that's turned away for lack of room has still been received, and its bin
     {"bin":"A7","scene":7,"status":"refused","candidates":[]}
 
 The bin's older ranking or waiting scene is dropped, and lower numbers are stale. A refused bin doesn't count toward any cell's 32. Any cell may send the refused number again, and the first such upload that's accepted is that number's scene, whatever its pixels. One that's refused again changes nothing, and nor does an upload that gets 400, 401, 404, 409 or 413.
+
+An upload that gets 507, 503 or 500 does the same to a bin that already exists, before the cell is told. That includes a scene that's too large to be read into the memory that's left. **But the bin stays as it was if not even the number can be saved:** when the disk takes no write at all, when the last of the memory is gone, or when the server is too busy to start on the request. The reply doesn't say which happened.
+
+So after a 5xx, or no reply, the cell should send the scene again, and its controller should only use points whose `scene` is at least the number of the bin's latest capture.
 
 ## Scores
 

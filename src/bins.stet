@@ -1,7 +1,7 @@
 // The routes. Any cell that's signed in may use any bin.
 import error
 import json { Json }
-import server/http { Accepted, Reply, Request, Response, SignedIn }
+import server/http { Accepted, Order, Reply, Request, Response, SignedIn }
 import server/updates
 import server/verbs { Verbs }
 import ./refusals
@@ -50,6 +50,40 @@ fn upload(
     // cell gets its error and not the 429. The store has a 429 too, for too many idempotency keys.
     if e.status == 429 { refusals.save(bin, number) }
     fail e
+  }
+}
+
+// Answers each request as usual, but notes an upload's bin and number before its body is read.
+pub data NotingRefusals {}
+
+pub NotingRefusals is Order<Text> {
+  fn answer(self, edit arrived: http.Arrived<Text>, steps: http.OrderSteps<Text>) -> Response {
+    usual = http.UsualOrder {}
+    (bin, number) = announced_scene(edit arrived) else return usual.answer(edit arrived, steps)
+    refusals.save_on_server_error(bin, number, () => usual.answer(edit arrived, steps))
+  }
+}
+
+// Returns none unless this is a cell's upload, and all that comes before its body is well formed.
+fn announced_scene(edit arrived: http.Arrived<Text>) -> (BinId, SceneNumber)? {
+  if arrived.request().method != "PUT" { return none }
+
+  {
+    arrived.require_path()
+    route = arrived.require_route()
+    arrived.require_caller()
+    request = arrived.request()
+    declared = request.any_sent().read<Declared>()
+
+    // A body that's sent in chunks has no length, and is taken to have the right one.
+    size = 2 * declared.width * declared.height
+    if size > scenes.max_bytes { return none }
+    if request.header("content-length") is some(length) and length.to_int() != size { return none }
+
+    [("bin", bin), ("number", number)] = arrived.values(route) else return none
+    (try BinId.of(bin), try SceneNumber.of(try number.to_int()))
+  } catch _ {
+    none  // The usual order finds the same fault, and answers it.
   }
 }
 

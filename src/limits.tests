@@ -20,7 +20,7 @@ test "a body over 16 MiB gets 413 before it's sent, and doesn't use up its numbe
   })
 }
 
-test "on a full disk an upload gets 507, and the bin keeps its ranking and its number" {
+test "on a disk that takes no write at all, an upload gets 507 and its bin stays as it was" {
   with_server(() => {
     north = cell("north")
     _ = upload(north, "a", empty_bin(1))
@@ -42,6 +42,24 @@ test "on a full disk an upload gets 507, and the bin keeps its ranking and its n
 
     expect becomes_true(10s, () => upload(north, "a", empty_bin(2)).status() == 202)
     expect becomes_true(1s, () => is_ranked("a", 2))
+  })
+}
+
+test "if the disk has room for a scene's number but not its depths, the bin is refused" {
+  with_server(() => {
+    north = cell("north")
+    _ = upload(north, "a", empty_bin(1))
+    expect becomes_true(1s, () => is_ranked("a", 1))
+
+    // The disk fills as the scene is written, which leaves only the store's reserve.
+    Disk.write_at.answer_next(:failed(:full))
+    large = scene_of(Layout { ..tiny, width: 640, height: 480 }, 3, (_, _) => 1.0)
+    expect upload(north, "a", large).status() == 507
+
+    power_loss()
+    start([])
+    expect north.get("/bins/a/ranking").body
+      == `{"bin":"a","scene":3,"status":"refused","candidates":[]}`
   })
 }
 

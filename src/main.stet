@@ -1,6 +1,7 @@
 // Scores the depth scenes that picking cells upload, and keeps each bin's ranked grasp points.
 // bins.stet has the routes, state.stet the data, and workers.stet the background jobs, which call
-// rankings.stet and scoring.stet. NOTES.md lists what must always hold.
+// rankings.stet and scoring.stet. refusals.stet records the scenes that there was no room for.
+// NOTES.md lists what must always hold.
 
 import cores
 import error
@@ -13,6 +14,7 @@ import server/saved_state
 import server/work_queue
 import ./bins
 import ./rankings { Ranking }
+import ./refusals
 import ./scenes { Scene }
 import ./starts { Starts }
 import ./state { database }
@@ -35,6 +37,7 @@ pub fn serve(rank: concurrent fn(Frozen<Scene>) -> Ranking fails error.Error) {
   // Check the settings first, since opening the data may upgrade it, and that can't be undone.
   http_config.validate(host)
   with saved_state.Store = database.open(),
+      refusals.ToSave = work_queue.new(refusals.queue_capacity),
       workers.Jobs = work_queue.new(workers.queue_capacity),
       workers.Queued = Turns.new(),
       workers.Started = Starts.new() {
@@ -48,11 +51,13 @@ pub fn serve(rank: concurrent fn(Frozen<Scene>) -> Ranking fails error.Error) {
         router => {
           bins.add_routes(edit router)
           router.health("/healthz", () => true)
+          router.background(() => refusals.run())
           router.background(() => workers.feed_queue())
           router.background(() => workers.recover_lost_turns())
           router.background(() => workers.run(worker_count, rank))
         },
         store: database.upkeep(),
+        order: bins.NotingRefusals {},
       )
     })
   }

@@ -1,7 +1,11 @@
 // A scene that's turned away for lack of room has still been received. Its bin's items have moved,
 // so its number is saved, which withdraws the bin's older scene or ranking.
+import error
 import side_effects
+import tasks
+import server/http { Response }
 import server/rules
+import server/work_queue
 import ./scenes { SceneNumber }
 import ./state { BinId, database }
 
@@ -14,4 +18,42 @@ pub fn save(bin: BinId, number: SceneNumber) {
     if state.bins.has(bin) { tx.allow_when_full() }
     state.refuse(bin, number)
   }))
+}
+
+// Answers an upload, and if that ends in a 5xx, saves its number before the cell is told.
+//
+// A request that runs out of memory is stopped without running any `catch`, often before its
+// handler has begun. Only a cleanup runs then, and it isn't allowed to save, so it asks `run` to.
+pub fn save_on_server_error(
+  bin: BinId,
+  number: SceneNumber,
+  answer: fn() -> Response fails error.Error,
+) -> Response {
+  unanswered = Unanswered { bin, number }
+  response = answer() catch e {
+    if e.status < 500 { unanswered.cancel_cleanup() }
+    fail e
+  }
+
+  unanswered.cancel_cleanup()
+  response
+}
+
+unique type Unanswered { bin: BinId, number: SceneNumber } cleanup ask_to_save(bin, number)
+
+pub locked port ToSave = work_queue.Queue<(BinId, SceneNumber), ()>
+
+// A request only needs one place.
+pub const queue_capacity = 1_000_000
+
+fn ask_to_save(bin: BinId, number: SceneNumber) {
+  if not database.state().bins.has(bin) { return }
+  work_queue.call(ToSave, (bin, number)) catch e {
+    Log.line("couldn't record that scene {number} of bin {bin} was refused: {e}")
+  }
+}
+
+// Runs until the server stops. With several workers, refusals that come together share a sync.
+pub fn run() {
+  tasks.each_index(8, _ => work_queue.worker(ToSave, ((bin, number)) => save(bin, number)))
 }

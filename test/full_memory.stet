@@ -98,17 +98,33 @@ fn upload(api: web.Client, bin: Int, number: Int, width: Int, height: Int) -> In
   )
 }
 
+// Sends the bin a scene 7, which is either ranked or leaves it refused. Returns the status.
+fn send_newer_scene(api: web.Client, bin: Int, width: Int, height: Int) -> Int {
+  status = upload(api, bin, 7, width, height)
+  match status {
+    202 => expect_ranked(api, bin)
+    500 | 503 | 507 => expect_bin(api, bin, 7, "refused")
+    else => panic("an upload got {status}")
+  }
+
+  status
+}
+
+// The memory in use varies a little, so a scene of this size may also fit, or get 503.
+fn send_until_507(api: web.Client, first_bin: Int) {
+  for bin in first_bin..first_bin + 100 {
+    if send_newer_scene(api, bin, 200, 200) == 507 { return }
+  }
+
+  panic("no newer scene got 507")
+}
+
 // Memory runs out at another step for each size: as the body is read, copied or saved. Uploads that
 // come together also take it from each other.
 fn send_every_size(api: web.Client, first_bin: Int, at_once: Int) {
   var bin = first_bin, height = 1
   while height <= 2048 {
-    tasks.each_index(at_once, i => match upload(api, bin + i, 7, 4096, height) {
-      202 => expect_ranked(api, bin + i)
-      500 | 503 | 507 => expect_bin(api, bin + i, 7, "refused")
-      status => panic("an upload got {status}")
-    })
-
+    tasks.each_index(at_once, i => { _ = send_newer_scene(api, bin + i, 4096, height) })
     bin += at_once
     height *= 2
   }
@@ -139,21 +155,18 @@ fn send_uploads_that_change_nothing(api: web.Client, stranger: web.Client, bin: 
 }
 
 fn fill_with_bins(api: web.Client, stranger: web.Client) {
-  server = start("48M", "bins")
+  server = start("64M", "bins")  // With any less, the largest scene gets 413.
   bins = fill(api)
   if bins < 1000 { panic("only {bins} bins fitted") }
   for bin in 0..bins { expect_ranked(api, bin) }
 
-  // The first of these is read and can't be saved. There isn't the memory to read the second.
-  for bin, (width, height, status) in [(320, 240, 507), (4096, 2048, 503)] {
-    got = upload(api, bin, 7, width, height)
-    if got != status { panic("an upload got {got}") }
-    expect_bin(api, bin, 7, "refused")
-  }
+  send_until_507(api, first_bin: 0)
+  if upload(api, 100, 7, 4096, 2048) != 503 { panic("a scene that can't be read didn't get 503") }
+  expect_bin(api, 100, 7, "refused")
 
-  send_uploads_that_change_nothing(api, stranger, bin: 2)
-  send_every_size(api, first_bin: 100, at_once: 1)
-  send_every_size(api, first_bin: 200, at_once: 4)
+  send_uploads_that_change_nothing(api, stranger, bin: 101)
+  send_every_size(api, first_bin: 200, at_once: 1)
+  send_every_size(api, first_bin: 300, at_once: 4)
   stop(server)
 }
 
