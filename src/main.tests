@@ -117,6 +117,28 @@ test "a scene that has no cup radius gets 4" {
   })
 }
 
+test "a misspelled cup radius gets 400, and isn't taken as 4" {
+  with_server(() => {
+    north = cell("north")
+    flat = scene_of(Layout { width: 64, height: 48, margin: 2, cup_radius: 4 }, 4, (_, _) => 1.0)
+    _ = upload(north, "C", flat)
+    expect becomes_true(1s, () => is_ranked("C", 4))
+
+    path = "/bins/C/scenes/5?width=64&height=48&margin=2"
+    for name in ["cupradius", "Cup_Radius"] {
+      refused = north.call_with_bytes("PUT", "{path}&{name}=10", flat.depths)
+      expect refused.status() == 400 and refused.text_at("message").contains(name)
+      expect is_ranked("C", 4)
+    }
+
+    expect north.call_with_bytes("PUT", "{path}&cup_radius=10", flat.depths).status() == 202
+    expect becomes_true(1s, () => is_ranked("C", 5))
+    ranking = north.get("/bins/C/ranking?other_routes=ignore_this")
+    expect ranking.int_at("candidates.size") == 8
+    expect ranking.json_at("candidates.0") == `{"row":20,"column":20,"score":320}`
+  })
+}
+
 // The one candidate that scores above zero is at column 2 × `number`, so a ranking shows which
 // scene it really came from.
 fn marked_scene(number: SceneNumber) -> Scene {
