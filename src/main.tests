@@ -1,4 +1,5 @@
 // These tests run the real server on a simulated network, disk and clock.
+import random
 import tasks
 import server/scenarios {
   Reply, TestClient, anonymous, as_user, becomes_true, kill, power_loss, start, wait,
@@ -136,6 +137,33 @@ test "a misspelled cup radius gets 400, and isn't taken as 4" {
     ranking = north.get("/bins/C/ranking?other_routes=ignore_this")
     expect ranking.int_at("candidates.size") == 8
     expect ranking.json_at("candidates.0") == `{"row":20,"column":20,"score":320}`
+  })
+}
+
+// The other name is any text, or a slip of one letter. It comes beside the four, or in place of
+// one.
+test "an upload with any other name in its query gets 400, which names it" (text: Text, seed: Int) {
+  var rng = random.new(seed)
+  var pairs: List<Text> = ["width=5", "height=5", "margin=0", "cup_radius=2"]
+  names = ["width", "height", "margin", "cup_radius"]
+  at = rng.below(4)
+  (right, letter) = (names[at], rng.below(names[at].size))
+  (before, after) = (right[..letter], right[letter + 1..])
+  name: Text = match rng.below(3) {
+    0 => "{before}{after}"
+    1 => "{before}{right[letter..letter + 1].upper_ascii()}{after}"
+    else => text.first_bytes(1000)
+  }
+
+  if names.has(name) { return }
+  if rng.below(2) == 0 { _ = pairs.remove(at) }
+  pairs.insert(rng.below(pairs.size + 1), "{name.percent_encode()}=2")
+
+  with_server(() => {
+    path = "/bins/a/scenes/1?{pairs.join("&")}"
+    refused = cell("north").call_with_bytes("PUT", path, empty_bin(1).depths)
+    expect refused.status() == 400 and refused.text_at("message").contains(name)
+    expect cell("north").get("/bins/a/ranking").status() == 404
   })
 }
 
