@@ -24,7 +24,7 @@
 - Any 5xx counts as a refusal for lack of room, since a request that runs out of memory can't always be told from one that failed otherwise. If the body wasn't read, the upload counts as well formed when its token, path, query and `Content-Length` are right. One that's sent in chunks is taken to have the right length.
 - A 429 is only sent once its number is on disk. If that can't be saved, as for a new bin when memory is full, the cell gets 507 or another 5xx instead. The 429 for too many idempotency keys refuses its scene in the same way as `backlog_full`.
 - A bin's id has 1 to 200 bytes and no slash, and a scene number is from 0 to 2^53 − 1. Others get 404, except that `.`, `..`, an encoded slash, a control character, invalid UTF-8 or a `;` that isn't encoded gets 400. A scene's sides are 1 to 4,096 pixels, and its margin is at most 4,096.
-- Unknown names in a query are ignored, so a misspelled `cup_radius` gives a cup of 4.
+- In an upload's query, capitals make a different name. If it has several unknown names, the 400 gives the first, ahead of any missing or bad value. The other routes ignore their queries.
 - A margin that leaves no room for the cup gives an empty ranking, and not an error. Candidates that score 0 are listed if there's room.
 - A cell that has 32 scenes waiting may still replace one of its own.
 - A scene that's replaced before its turn is never scored. A cell's turn goes to its scene that has been in line longest.

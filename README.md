@@ -31,7 +31,7 @@ In another terminal, upload a 64 × 48 scene of a box on a bin's floor, fetch it
 | Status | Meaning |
 |-|-|
 | 202 | The scene is on disk and will be scored. Sending the same scene again is harmless |
-| 400 | The query is wrong, or the body doesn't have two bytes for each pixel (`wrong_size`) |
+| 400 | The query is wrong or has any other name, which the message gives, or the body doesn't have two bytes for each pixel (`wrong_size`) |
 | 409 | The bin has a newer scene (`stale_scene`), or another with this number (`number_reused`) |
 | 413 | The body is over 16 MiB, or over a quarter of the server's memory limit |
 | 429 | The cell has 32 scenes waiting already (`backlog_full`). See Refused scenes |

@@ -1,6 +1,7 @@
 // The routes. Any cell that's signed in may use any bin.
 import error
 import json { Json }
+import url
 import server/http { Accepted, Order, Reply, Request, Response, SignedIn }
 import server/updates
 import server/verbs { Verbs }
@@ -19,6 +20,20 @@ pub fn add_routes(edit router: http.Router<Text>) {
 
 data Declared is http.Query { width: Side, height: Side, margin: Margin, cup_radius: CupRadius = 4 }
 
+// The library ignores other names, so a misspelled `cup_radius` would get the default. They're
+// looked for first, since a misspelled `width` would only be reported as a missing one.
+fn declared_layout(request: Request, declared: http.Later<Declared>) -> Layout {
+  (_, query) = request.target().cut('?')
+  for param in url.parse_query(query else "") {
+    if param.name is not "width" | "height" | "margin" | "cup_radius" {
+      fail error.with_field(error.bad_request("an upload has no such parameter"), param.name)
+    }
+  }
+
+  Declared { width, height, margin, cup_radius } = declared.read()
+  Layout { width, height, margin, cup_radius }
+}
+
 data Uploaded is Json { bin: Text, scene: SceneNumber }
 
 fn upload(
@@ -26,11 +41,10 @@ fn upload(
   request: Request,
   bin: BinId,
   number: SceneNumber,
-  declared: Declared,
+  declared: http.Later<Declared>,
   body: http.Body,
 ) -> Response {
-  Declared { width, height, margin, cup_radius } = declared
-  layout = Layout { width, height, margin, cup_radius }
+  layout = declared_layout(request, declared)
   scene = request.compute(() => {
     parsed = Scene.from_upload(number, layout, body.bytes)
       else fail error.bad_request("the body needs two bytes for each pixel", code: "wrong_size")
@@ -73,10 +87,10 @@ fn announced_scene(edit arrived: http.Arrived<Text>) -> (BinId, SceneNumber)? {
     route = arrived.require_route()
     arrived.require_caller()
     request = arrived.request()
-    declared = request.any_sent().read<Declared>()
+    layout = declared_layout(request, request.any_sent().read<http.Later<Declared>>())
 
     // A body that's sent in chunks has no length, and is taken to have the right one.
-    size = 2 * declared.width * declared.height
+    size = 2 * layout.width * layout.height
     if size > scenes.max_bytes { return none }
     if request.header("content-length") is some(length) and length.to_int() != size { return none }
 
