@@ -1,5 +1,7 @@
 // What the server does at each of its limits. The scripts in test/ try real sizes and memory.
-import server/scenarios { becomes_true, power_loss, set_disk_fault, start, wait, write }
+import server/scenarios {
+  becomes_true, checkpoint, power_loss, send_sigterm, set_disk_fault, start, wait, write,
+}
 import ./clients { cell, cell_tokens, is_ranked, upload }
 import ./main
 import ./samples { empty_bin, scene_of, tiny }
@@ -60,6 +62,22 @@ test "if the disk has room for a scene's number but not its depths, the bin is r
     start([])
     expect north.get("/bins/a/ranking").body
       == `{"bin":"a","scene":3,"status":"refused","candidates":[]}`
+  })
+}
+
+// A container is killed ten seconds after SIGTERM.
+test "an upload that a shutdown cuts off doesn't delay it, or change its bin" {
+  with_server(() => {
+    _ = upload(cell("north"), "a", empty_bin(1))
+    head = "PUT /bins/a/scenes/2?width=640&height=480&margin=0 HTTP/1.1\r\nhost: 127.0.0.1\r\n"
+      + "authorization: Bearer [REDACTED]\r\ncontent-length: 614400\r\n\r\n"
+    expect write("camera", head, 1s)[0].end is :gave_up
+
+    since = checkpoint()
+    send_sigterm()
+    expect becomes_true(9s, () => since.exit_codes() == [0])
+    start([])
+    expect is_ranked("a", 1)
   })
 }
 

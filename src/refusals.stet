@@ -31,7 +31,8 @@ pub fn save_on_server_error(
 ) -> Response {
   unanswered = Unanswered { bin, number }
   response = answer() catch e {
-    if e.status < 500 { unanswered.cancel_cleanup() }
+    // A canceled request wasn't turned away. At a shutdown, `run` may not be there to ask either.
+    if e.status < 500 or tasks.is_canceled() { unanswered.cancel_cleanup() }
     fail e
   }
 
