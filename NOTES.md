@@ -1,13 +1,7 @@
 # Notes
 
 ## Open questions
-- **Should the old ranking stay while a newer scene is scored?** SPEC.md says that the stored ranking *always* comes from the highest scene number, and that items move. So it's withdrawn as the newer scene arrives. A bin that's captured faster than it's scored has no ranking until the captures pause.
-- **Does a bin belong to one cell?** Bins travel, so we assume not. All cells share one set of bin ids, and any cell may upload or fetch any bin. Warehouses that mustn't see each other's bins each need their own server.
-- **What if a scene counter restarts, or jumps ahead by mistake?** A bin's highest number is never forgotten, so lower ones are refused for good. The refusal says which number to beat. Cells that share a bin need one sequence, such as the capture time in milliseconds.
-- **What are the units and the weights?** SPEC.md gives none. Depths are taken as meters from a camera above the bin. The formula in README.md is our own, and hasn't been tuned on a real cell.
-- **Should old bins be forgotten?** They aren't, and each takes about 7 KB. Once they fill the memory, uploads are refused until the server is given more. Scenes of under about 3,000 pixels are smaller than their rankings, so those that were waiting then can stay unranked until that too, despite rule 5. Forgetting a bin would let a stale scene back in.
-- **Should cells share turns, or time?** They share turns, so a cell with the largest scenes gets about 25 times the scoring time of one at 640 × 480. The alternative is to charge each turn by its pixels.
-- **Is 10 seconds enough for a job?** One that takes longer is started again beside the first, which wastes work but changes no answer. The largest scene takes under a second, so that needs `WORKERS` to be many times the number of cores. The alternative is to track which jobs are still running.
+- **Should tokens of under 16 bytes be allowed?** They are, with a warning at startup. After 30 wrong short tokens from one public address, the server library answers 429 before it signs in a cell that has one. The server doesn't know that it's a cell, so no number is saved, despite rule 8. Longer tokens never get that 429. The alternative is to refuse to start with a short one.
 
 ## Rules that must always hold
 1. A bin's ranking always comes from the highest scene number received for that bin, whether that scene was accepted or refused. A stale job never replaces a newer ranking.
@@ -21,6 +15,10 @@
 9. A refusal never takes away the ranking, or the place in line, of a scene with the same number or a higher one.
 
 ## Other rules
+- A new scene withdraws the old ranking at once. So a bin that's captured faster than it's scored has no ranking until the captures pause.
+- All cells share one set of bin ids, and any cell may upload or fetch any bin. Warehouses that mustn't see each other's bins each need their own server.
+- A bin's highest number is never reset, even if a counter restarts or jumps ahead by mistake. The 409 says which number to beat. Cells that share a bin need one sequence, such as the capture time in milliseconds.
+- Depths are in meters, and the weights are those in README.md. They haven't been tuned on a real cell.
 - Any 5xx counts as a refusal for lack of room, since a request that runs out of memory can't always be told from one that failed otherwise. An upload that's cut off, by its cell or by a shutdown, changes nothing. If the body wasn't read, the upload counts as well formed when its token, path, query and `Content-Length` are right. One that's sent in chunks is taken to have the right length.
 - A 429 is only sent once its number is on disk. If that can't be saved, as for a new bin when memory is full, the cell gets 507 or another 5xx instead. The 429 for too many idempotency keys refuses its scene in the same way as `backlog_full`.
 - A bin's id has 1 to 200 bytes and no slash, and a scene number is from 0 to 2^53 − 1. Others get 404, except that `.`, `..`, an encoded slash, a control character, invalid UTF-8 or a `;` that isn't encoded gets 400. A scene's sides are 1 to 4,096 pixels, and its margin is at most 4,096.
@@ -28,7 +26,8 @@
 - A margin that leaves no room for the cup gives an empty ranking, and not an error. Candidates that score 0 are listed if there's room.
 - A cell that has 32 scenes waiting may still replace one of its own.
 - A scene that's replaced before its turn is never scored. A cell's turn goes to its scene that has been in line longest.
-- A job that hasn't stored its ranking about 10 seconds after it started is taken to have failed, and goes to the back of its cell's line.
-- A job that has started isn't interrupted, so a cell may wait for other cells' running jobs. If there are more busy cells than workers, it also waits for a round of turns, which has one job for each busy cell. Turns count jobs, and not the time that they take.
+- A job that hasn't stored its ranking about 10 seconds after it started is taken to have failed, and goes to the back of its cell's line. If it was only slow, the scene is scored twice, which changes no answer. The largest scene takes under a second, so that needs `WORKERS` to be many times the number of cores.
+- A job that has started isn't interrupted, so a cell may wait for other cells' running jobs. If there are more busy cells than workers, it also waits for a round of turns, which has one job for each busy cell. Turns count jobs, and not the time that they take, so a cell with the largest scenes gets about 25 times the scoring time of one at 640 × 480.
 - Changes that come close together may be reported by one event. A controller may listen to a bin that has had no scene yet, and each cell may have 100 streams open. Another gets 429.
-- Bins are never deleted, and only the server's memory limits their number. When memory or the disk is full, uploads get 507, and a waiting scene stays until there's room to save its ranking. A large scene that uses up the memory as it's read or saved may get 500 or 503 instead.
+- Bins are never forgotten, and only the server's memory limits their number. A ranked one takes about 7 KB. When memory or the disk is full, uploads get 507, and a waiting scene stays until there's room to save its ranking. A scene that uses up the memory as it's read or saved may get 500 or 503 instead.
+- Scenes of under about 3,000 pixels are smaller than their rankings. So once bins have filled the memory, those that are waiting can stay unranked until the server is given more, despite rule 5.

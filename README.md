@@ -78,12 +78,13 @@ On four cores, a 640 × 480 scene is ranked about 20 ms after its upload begins,
 ## What's proved, and what's tested
 
 **Proved about the stored data,** given that the store library works as it says:
-- No route or job takes a bin back to an older scene, forgets a bin, stores a ranking with any scene number but the bin's highest, or takes a cell past 32 waiting scenes. These are also checked at each save.
+- No route or job takes a bin back to a lower number, forgets a bin, marks an accepted scene as refused, stores a ranking with any scene number but the bin's highest, or takes a cell past 32 waiting scenes. These are also checked at each save.
 - A finished job's ranking is stored exactly when the bin is still waiting for that number.
-- A scene with a higher number is accepted unless it would be its cell's 33rd, or can't be saved. One with a lower number is stale, and one with the same number is a repeat exactly when its hash is the same.
-- A reply holds the whole of the ranking that was read from the store, in its order, or no points if the scene is waiting.
+- A scene with a higher number, or with the bin's refused one, is accepted unless it would be its cell's 33rd, or can't be saved. One with a lower number is stale, and one with an accepted scene's number is a repeat exactly when its hash is the same.
+- Recording a refusal leaves a bin with just that number if it's the highest yet, and otherwise leaves the bin exactly as it was. It changes no other bin.
+- A reply holds the whole of the ranking that was read from the store, in its order, or no points if the scene is waiting or was refused, and its status says which.
 
-These go by numbers and hashes. That a job scores its own bin's scene, that different scenes have different hashes, that each waiting scene counts toward its own cell's 32, and that a route reads the bin that was asked for are only tested.
+These go by numbers and hashes. That a refusal is recorded before the cell is told, that a job scores its own bin's scene, that different scenes have different hashes, that each waiting scene counts toward its own cell's 32, and that a route reads the bin that was asked for are only tested.
 
 **Proved about scoring,** for every scene:
 - A ranking has the number of the scene that was scored, and is sorted by score, highest first, then by row and by column.
@@ -98,7 +99,10 @@ These stop at turning a 16-bit float into micrometers. That it gives the right d
 
 **Only tested:**
 - Reading requests and writing JSON, and refusing callers without a token.
-- Each bin shows its own newest scene's ranking, through drawn histories of uploads, crashes and power losses.
+- Each bin shows its own newest scene's ranking, through drawn histories of uploads, refusals, crashes and power losses.
+- After a 429, a bin never shows an older scene, whatever fails and whichever uploads race with it.
+- The built server, with its memory full, marks a bin as refused for scenes from 8 KB to 16 MiB, sent alone or four at once. A disk that fills as a scene is written does the same in a simulation.
+- An upload with an unknown name in its query gets 400, which names it.
 - A number can't be reused with another pixel, margin, cup radius or shape.
 - An accepted scene gets its ranking through crashes, power losses, a full disk and failed jobs. A failed job is tried again however busy its cell is.
 - Other cells' backlogs don't hold up a cell's scene for more than a round. That's tried with up to four cells, one to four workers, slow and quick scenes, and a cell that keeps replacing its scene.
