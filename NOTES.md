@@ -19,7 +19,7 @@
 - All cells share one set of bin ids, and any cell may upload or fetch any bin. Warehouses that mustn't see each other's bins each need their own server.
 - A bin's highest number is never reset, even if a counter restarts or jumps ahead by mistake. The 409 says which number to beat. Cells that share a bin need one sequence, such as the capture time in milliseconds.
 - Depths are in meters, and the weights are those in README.md. They haven't been tuned on a real cell.
-- Any 5xx counts as a refusal for lack of room, since a request that runs out of memory can't always be told from one that failed otherwise. An upload that's cut off, by its cell or by a shutdown, changes nothing. If the body wasn't read, the upload counts as well formed when its token, path, query and `Content-Length` are right. One that's sent in chunks is taken to have the right length.
+- A 5xx counts as a refusal for lack of room unless it's known to be something else. So an upload changes nothing if it's cut off, by its cell or by a shutdown, or if the store reports a disk error other than a full disk. If the body wasn't read, the upload counts as well formed when its token, path, query and `Content-Length` are right. One that's sent in chunks is taken to have the right length.
 - A 429 is only sent once its number is on disk. If that can't be saved, as for a new bin when memory is full, the cell gets 507 or another 5xx instead. The 429 for too many idempotency keys refuses its scene in the same way as `backlog_full`.
 - A bin's id has 1 to 200 bytes and no slash, and a scene number is from 0 to 2^53 − 1. Others get 404, except that `.`, `..`, an encoded slash, a control character, invalid UTF-8 or a `;` that isn't encoded gets 400. A scene's sides are 1 to 4,096 pixels, and its margin is at most 4,096.
 - In an upload's query, capitals make a different name. If it has several unknown names, the 400 gives the first, ahead of any missing or bad value. The other routes ignore their queries.

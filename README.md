@@ -53,7 +53,7 @@ A scene that's turned away for lack of room has still been received, and its bin
 
 The bin's older ranking or waiting scene is dropped, and lower numbers are stale. A refused bin doesn't count toward any cell's 32. Any cell may send the refused number again, and the first such upload that's accepted is that number's scene, whatever its pixels. One that's refused again changes nothing, and nor does an upload that gets 400, 401, 404, 409 or 413.
 
-An upload that gets 507, 503 or 500 does the same to a bin that already exists, before the cell is told. That includes a scene that's too large to be read into the memory that's left. **But the bin stays as it was if not even the number can be saved:** when the disk takes no write at all, when the last of the memory is gone, or when the server is too busy to start on the request. The reply doesn't say which happened.
+An upload that gets 507, 503 or 500 for lack of memory or disk does the same to a bin that already exists, before the cell is told. That includes a scene that's too large to be read into the memory that's left. **But the bin stays as it was if not even the number can be saved:** when the disk takes no write at all, when the last of the memory is gone, or when the server is too busy to start on the request. The reply doesn't say which happened.
 
 So after a 5xx, or no reply, the cell should send the scene again, and its controller should only use points whose `scene` is at least the number of the bin's latest capture.
 

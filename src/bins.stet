@@ -74,7 +74,7 @@ pub NotingRefusals is Order<Text> {
   fn answer(self, edit arrived: http.Arrived<Text>, steps: http.OrderSteps<Text>) -> Response {
     usual = http.UsualOrder {}
     (bin, number) = announced_scene(edit arrived) else return usual.answer(edit arrived, steps)
-    refusals.save_on_server_error(bin, number, () => usual.answer(edit arrived, steps))
+    refusals.save_if_out_of_room(bin, number, () => usual.answer(edit arrived, steps))
   }
 }
 

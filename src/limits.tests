@@ -65,6 +65,17 @@ test "if the disk has room for a scene's number but not its depths, the bin is r
   })
 }
 
+test "a disk error isn't a lack of room, so its bin keeps its ranking" {
+  with_server(() => {
+    _ = upload(cell("north"), "a", empty_bin(1))
+    expect becomes_true(1s, () => is_ranked("a", 1))
+
+    Disk.write_at.answer_next(:failed(:other))
+    expect upload(cell("north"), "a", empty_bin(2)).status() == 503
+    expect is_ranked("a", 1)
+  })
+}
+
 // A container is killed ten seconds after SIGTERM.
 test "an upload that a shutdown cuts off doesn't delay it, or change its bin" {
   with_server(() => {

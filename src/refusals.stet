@@ -22,11 +22,11 @@ pub fn save(bin: BinId, number: SceneNumber) {
   serving.restart_side_effects()
 }
 
-// Answers an upload, and if that ends in a 5xx, saves its number before the cell is told.
+// Answers an upload, and if there's no room for it, saves its number before the cell is told.
 //
 // A request that runs out of memory is stopped without running any `catch`, often before its
 // handler has begun. Only a cleanup runs then, and it isn't allowed to save, so it asks `run` to.
-pub fn save_on_server_error(
+pub fn save_if_out_of_room(
   bin: BinId,
   number: SceneNumber,
   answer: fn() -> Response fails error.Error,
@@ -34,12 +34,18 @@ pub fn save_on_server_error(
   unanswered = Unanswered { bin, number }
   response = answer() catch e {
     // A canceled request wasn't turned away. At a shutdown, `run` may not be there to ask either.
-    if e.status < 500 or tasks.is_canceled() { unanswered.cancel_cleanup() }
+    if not is_lack_of_room(e) or tasks.is_canceled() { unanswered.cancel_cleanup() }
     fail e
   }
 
   unanswered.cancel_cleanup()
   response
+}
+
+// The library has several statuses and causes for low memory, so this leaves out only what's known
+// to be something else: a disk error has the cause `:other`.
+fn is_lack_of_room(failure: error.Error) -> Bool {
+  failure.status >= 500 and failure.cause is not :other
 }
 
 unique type Unanswered { bin: BinId, number: SceneNumber } cleanup ask_to_save(bin, number)
