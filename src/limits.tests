@@ -70,7 +70,12 @@ test "a disk error isn't a lack of room, so its bin keeps its ranking" {
     _ = upload(cell("north"), "a", empty_bin(1))
     expect becomes_true(1s, () => is_ranked("a", 1))
 
-    Disk.write_at.answer_next(:failed(:other))
+    if each(false, true) {
+      Disk.write_at.answer_next(:failed(:other))
+    } else {
+      Disk.sync_yielding.answer_next(:failed(:other))
+    }
+
     expect upload(cell("north"), "a", empty_bin(2)).status() == 503
     expect is_ranked("a", 1)
   })

@@ -194,7 +194,7 @@ test "when cells race to upload one bin, the highest scene's ranking wins" {
 }
 
 // Each run has a different fault: a crash, a power loss, a full disk or a failed sync.
-test "whatever fails, an accepted scene is ranked unless a newer one is" {
+test "whatever fails, an accepted scene is ranked unless a newer one is ranked or refused" {
   with_server(() => {
     replies = simulate(() => {
       sent = tasks.map_index(2, i => upload(cell("north"), "a", marked_scene(i + 1)))
@@ -205,7 +205,14 @@ test "whatever fails, an accepted scene is ranked unless a newer one is" {
     if replies[1].end is :status(202) {
       expect becomes_true(1m, () => has_marked_ranking("a", 2))
     } else if replies[0].end is :status(202) {
-      expect becomes_true(1m, () => has_marked_ranking("a", 1) or has_marked_ranking("a", 2))
+      // A full disk may still have had room for scene 2's number. Its 507 may also have been lost.
+      may_be_refused = replies[1].end is :status(507) or replies[1].end is not :status(_)
+      refused = `{"bin":"a","scene":2,"status":"refused","candidates":[]}`
+      expect becomes_true(1m, () => {
+        has_marked_ranking("a", 1)
+          or has_marked_ranking("a", 2)
+          or may_be_refused and cell("north").get("/bins/a/ranking").body == refused
+      })
     }
 
     // A cell that got no answer sends its scene again.

@@ -43,9 +43,10 @@ pub fn save_if_out_of_room(
 }
 
 // The library has several statuses and causes for low memory, so this leaves out only what's known
-// to be something else: a disk error has the cause `:other`.
+// to be something else: a failed write's cause is `:other`, and a failed sync's is `:unknown`.
 fn is_lack_of_room(failure: error.Error) -> Bool {
-  failure.status >= 500 and failure.cause is not :other
+  is_disk_error = failure.status == 503 and failure.cause is :other | :unknown
+  failure.status >= 500 and not is_disk_error
 }
 
 unique type Unanswered { bin: BinId, number: SceneNumber } cleanup ask_to_save(bin, number)
