@@ -1,18 +1,21 @@
 # Notes
 
 ## Open questions
-- **Should tokens of under 16 bytes be allowed?** They are, with a warning at startup. After 30 wrong short tokens from one public address, the server library answers 429 before it signs in a cell that has one. The server doesn't know that it's a cell, so no number is saved, despite rule 8. Longer tokens never get that 429. The alternative is to refuse to start with a short one.
+None.
 
 ## Rules that must always hold
 1. A bin's ranking always comes from the highest scene number received for that bin, whether that scene was accepted or refused. A stale job never replaces a newer ranking.
 2. A ranking is sorted by score, highest first, and then by row and by column.
 3. No candidate lies on a pixel with missing depth, or inside the border margin.
 4. Every score lies between 0 and 1000.
-5. An accepted scene gets its ranking, even after a crash, unless a newer scene is received first.
+5. An accepted scene gets its ranking, and its items if it has a floor, even after a crash, unless a newer scene is received first.
 6. One cell's backlog doesn't hold up the other cells, or get it more turns than they have.
 7. A controller that's listening is told when its bin's number or status changes.
 8. Once a cell has been told 429 for a scene, that bin never again shows points from an older one, even after a crash.
 9. A refusal never takes away the ranking, or the place in line, of a scene with the same number or a higher one.
+10. A pick's whole cup lies on its own item, never on the floor or across two surfaces, and no item is listed twice.
+11. The listed items' areas and the three counts in `rest` add up to exactly the number of pixels clear of the margin.
+12. A bin's items always come from the same scene as its ranking: the highest number received.
 
 ## Other rules
 - A new scene withdraws the old ranking at once. So a bin that's captured faster than it's scored has no ranking until the captures pause.
@@ -23,6 +26,9 @@
 - A 429 is only sent once its number is on disk. If that can't be saved, as for a new bin when memory is full, the cell gets 507 or another 5xx instead. The 429 for too many idempotency keys refuses its scene in the same way as `backlog_full`.
 - A bin's id has 1 to 200 bytes and no slash, and a scene number is from 0 to 2^53 − 1. Others get 404, except that `.`, `..`, an encoded slash, a control character, invalid UTF-8 or a `;` that isn't encoded gets 400. A scene's sides are 1 to 4,096 pixels, and its margin is at most 4,096.
 - In an upload's query, capitals make a different name. If it has several unknown names, the 400 gives the first, ahead of any missing or bad value. The other routes ignore their queries.
+- `floor_mm=` with no value gets 400, and isn't taken as no floor.
+- One token of under 16 bytes stops the server from starting, in either of the forms that `CELL_TOKENS` may have. The error doesn't name the cell, since a name and a token may have been swapped.
+- A cup lies on a surface if all of its pixels do, even where they're only joined by a way round that's outside the cup.
 - A margin that leaves no room for the cup gives an empty ranking, and not an error. Candidates that score 0 are listed if there's room.
 - A cell that has 32 scenes waiting may still replace one of its own.
 - A scene that's replaced before its turn is never scored. A cell's turn goes to its scene that has been in line longest.
