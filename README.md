@@ -9,7 +9,7 @@ Picking cells upload depth scenes of bins. Background workers, which the cells s
 
 | Setting | Meaning | Default |
 |-|-|-|
-| `CELL_TOKENS` | Each cell's `name:token`, with commas between. A controller uses its cell's token | Required |
+| `CELL_TOKENS` | Each cell's `name:token`, with commas between. The server doesn't start if a token has under 16 bytes. A controller uses its cell's token | Required |
 | `WORKERS` | How many scenes are scored at once | One for each core |
 | `DATA` | The folder for stored data | `data` |
 | `HOST`, `PORT` | Where it listens | `127.0.0.1`, `8080` |

@@ -18,6 +18,7 @@ import ./refusals
 import ./scenes { Scene }
 import ./starts { Starts }
 import ./state { database }
+import ./tokens
 import ./turns { Turns }
 import ./workers
 
@@ -30,7 +31,7 @@ pub fn serve(rank: concurrent fn(Frozen<Scene>) -> Ranking fails error.Error) {
   system.private_file_modes()  // so that this machine's other users can't read what it saves
   host = settings.host("HOST") else "127.0.0.1"
   port = settings.port("PORT") else 8080
-  cells = config.tokens_from_env("CELL_TOKENS")
+  cells = tokens.from_env()
   worker_count = settings.int("WORKERS", 1, 1024) else cores.count()
   http_config = http.Config { max_body: 65_536, logged_params: ["bin", "number"] }
 

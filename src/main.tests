@@ -2,7 +2,8 @@
 import random
 import tasks
 import server/scenarios {
-  Reply, TestClient, anonymous, as_user, becomes_true, kill, power_loss, start, wait,
+  Reply, TestClient, anonymous, as_user, becomes_true, checkpoint, count_writes_containing, kill,
+  power_loss, start, wait,
 }
 import ./clients { cell, cell_tokens, is_ranked, upload }
 import ./samples { empty_bin, scene_of, tiny }
@@ -67,6 +68,25 @@ test "only a listed cell may upload" {
   with_server(() => {
     expect upload(anonymous(), "a", empty_bin(1)).status() == 401
     expect upload(cell("west"), "a", empty_bin(1)).status() == 401
+  })
+}
+
+test "the server doesn't start with a short token, or show it, or touch its data" {
+  with_server(() => {
+    _ = upload(cell("north"), "a", empty_bin(1))
+    expect becomes_true(1s, () => is_ranked("a", 1))
+    kill()
+
+    (since, writes) = (checkpoint(), count_writes_containing(""))
+    listed = each("east:0123456789abcde", "0123456789abcde:east", `{"0123456789abcde":"east"}`)
+    start(["CELL_TOKENS={listed}"])
+    expect since.exit_codes() == [2] and since.was_logged("each token needs at least 16 bytes")
+    expect since.places_reached("0123456789abcde").is_empty() and since.output().is_empty()
+    expect writes > 0 and count_writes_containing("") == writes
+
+    start(["CELL_TOKENS=east:[REDACTED]"])
+    east = anonymous().with_header("authorization", "Bearer [REDACTED]")
+    expect east.get("/bins/a/ranking").text_at("status") == "ranked"
   })
 }
 
