@@ -26,7 +26,7 @@ In another terminal, upload a 64 × 48 scene of a box on a bin's floor, fetch it
 
 ## Routes
 
-**`PUT /bins/BIN/scenes/NUMBER?width=W&height=H&margin=M&cup_radius=R`** uploads a scene. The body is W × H little-endian 16-bit floats, row by row, each a distance in meters from a camera above the bin. Zero, negative numbers, infinities and NaNs are missing depths. The margin is the border that holds the walls, and `cup_radius` is the suction cup's, from 2 to 64, or 4 if it's left out. Both are in pixels.
+**`PUT /bins/BIN/scenes/NUMBER?width=W&height=H&margin=M&cup_radius=R&floor_mm=F`** uploads a scene. The body is W × H little-endian 16-bit floats, row by row, each a distance in meters from a camera above the bin. Zero, negative numbers, infinities and NaNs are missing depths. The margin is the border that holds the walls, and `cup_radius` is the suction cup's, from 2 to 64, or 4 if it's left out. Both are in pixels. `floor_mm` is optional, from 1 to 100,000, and changes nothing in the ranking.
 
 | Status | Meaning |
 |-|-|
@@ -103,7 +103,7 @@ These stop at turning a 16-bit float into micrometers. That it gives the right d
 - After a 429, a bin never shows an older scene, whatever fails and whichever uploads race with it.
 - The built server, with its memory full, marks a bin as refused for scenes from 8 KB to 16 MiB, sent alone or four at once. A disk that fills as a scene is written does the same in a simulation.
 - An upload with an unknown name in its query gets 400, which names it.
-- A number can't be reused with another pixel, margin, cup radius or shape.
+- A number can't be reused with another pixel, margin, cup radius, floor or shape.
 - An accepted scene gets its ranking through crashes, power losses, a full disk and failed jobs. A failed job is tried again however busy its cell is.
 - Other cells' backlogs don't hold up a cell's scene for more than a round. That's tried with up to four cells, one to four workers, slow and quick scenes, and a cell that keeps replacing its scene.
 - Busy cells whose scenes take equally long get equal turns, however many scenes each sends.

@@ -6,7 +6,7 @@ import server/http { Accepted, Order, Reply, Request, Response, SignedIn }
 import server/updates
 import server/verbs { Verbs }
 import ./refusals
-import ./scenes { CupRadius, Layout, Margin, Scene, SceneNumber, Side }
+import ./scenes { CupRadius, FloorMillimeters, Layout, Margin, Scene, SceneNumber, Side }
 import ./state { Bin, BinId, Waiting, database }
 
 pub fn add_routes(edit router: http.Router<Text>) {
@@ -18,20 +18,28 @@ pub fn add_routes(edit router: http.Router<Text>) {
   router.stream("GET /bins/:bin/events", watch_ranking)
 }
 
-data Declared is http.Query { width: Side, height: Side, margin: Margin, cup_radius: CupRadius = 4 }
+data Declared {
+  width: Side,
+  height: Side,
+  margin: Margin,
+  cup_radius: CupRadius = 4,
+  floor_mm: FloorMillimeters?,
+}
+
+Declared is http.Query { null_is_none = false }  // So an empty `floor_mm=` gets 400.
 
 // The library ignores other names, so a misspelled `cup_radius` would get the default. They're
 // looked for first, since a misspelled `width` would only be reported as a missing one.
 fn declared_layout(request: Request, declared: http.Later<Declared>) -> Layout {
   (_, query) = request.target().cut('?')
   for param in url.parse_query(query else "") {
-    if param.name is not "width" | "height" | "margin" | "cup_radius" {
+    if param.name is not "width" | "height" | "margin" | "cup_radius" | "floor_mm" {
       fail error.with_field(error.bad_request("an upload has no such parameter"), param.name)
     }
   }
 
-  Declared { width, height, margin, cup_radius } = declared.read()
-  Layout { width, height, margin, cup_radius }
+  Declared { width, height, margin, cup_radius, floor_mm } = declared.read()
+  Layout { width, height, margin, cup_radius, floor_mm }
 }
 
 data Uploaded is Json { bin: Text, scene: SceneNumber }

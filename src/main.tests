@@ -50,6 +50,8 @@ test "a number can't be used again with another layout" {
       Layout { ..layout, width: 8, height: 6 },
       Layout { ..layout, width: 4, height: 12 },
       Layout { ..layout, margin: 12, cup_radius: 2 },  // The digits are the same as the first's.
+      Layout { ..layout, floor_mm: 990 },
+      Layout { ..layout, cup_radius: 2, floor_mm: 2 },  // So are these.
     ]
 
     expect upload(cell("north"), "a", first).status() == 202
@@ -61,6 +63,23 @@ test "a number can't be used again with another layout" {
     expect upload(cell("south"), "a", first).status() == 202
     expect becomes_true(1s, () => is_ranked("a", 1))
     expect cell("north").get("/bins/a/ranking").int_at("candidates.size") == 0
+  })
+}
+
+// The last release without `floor_mm` wrote this. Both of its bins have `empty_bin(1)`.
+const journal_before_floors: [u8] = embed "before_floors.journal"
+
+test "data from before there were floors opens, and its scenes have none" {
+  files = [("old/state.0", "".bytes), ("old/state.1", journal_before_floors)]
+  scenarios.run(main, settings: [cell_tokens, "DATA=old"], files: files, () => {
+    (north, bin) = (cell("north"), each("ranked", "waiting"))
+    expect becomes_true(1s, () => is_ranked(bin, 1))
+    expect north.get("/bins/{bin}/ranking").json_at("candidates")
+      == `[{"row":2,"column":2,"score":300}]`
+
+    expect upload(north, bin, empty_bin(1)).status() == 202
+    with_floor = scene_of(Layout { ..tiny, floor_mm: 990 }, (_, _) => 1.0)
+    expect upload(north, bin, with_floor).text_at("error") == "number_reused"
   })
 }
 
@@ -100,9 +119,17 @@ test "a malformed upload is refused, and doesn't use up its number" {
       ("1?width=0&height=5&margin=0", 0, 400),
       ("1?width=4097&height=1&margin=0", 8194, 400),
       ("1?width=5&height=5&margin=0&cup_radius=1", 50, 400),
+      ("1?width=5&height=5&margin=0&floor_mm=0", 50, 400),
+      ("1?width=5&height=5&margin=0&floor_mm=100001", 50, 400),
+      ("1?width=5&height=5&margin=0&floor_mm=990.5", 50, 400),
+      ("1?width=5&height=5&margin=0&floor_mm=", 50, 400),
+      ("1?width=5&height=5&margin=0&floor_mm", 50, 400),
+      ("1?width=5&height=5&margin=0&floor_mm=990&floor_mm=991", 50, 400),
       ("-1?width=5&height=5&margin=0", 50, 404),
       ("9007199254740992?width=5&height=5&margin=0", 50, 404),
       ("1?width=5&height=5&margin=0", 50, 202),
+      ("2?width=5&height=5&margin=0&floor_mm=1", 50, 202),
+      ("3?width=5&height=5&margin=0&floor_mm=100000", 50, 202),
     ] {
       body = List.filled(size, u8(0))
       expect cell("north").call_with_bytes("PUT", "/bins/a/scenes/{path}", body).status() == status
@@ -160,13 +187,13 @@ test "a misspelled cup radius gets 400, and isn't taken as 4" {
   })
 }
 
-// The other name is any text, or a slip of one letter. It comes beside the four, or in place of
+// The other name is any text, or a slip of one letter. It comes beside the five, or in place of
 // one.
 test "an upload with any other name in its query gets 400, which names it" (text: Text, seed: Int) {
   var rng = random.new(seed)
-  var pairs: List<Text> = ["width=5", "height=5", "margin=0", "cup_radius=2"]
-  names = ["width", "height", "margin", "cup_radius"]
-  at = rng.below(4)
+  var pairs: List<Text> = ["width=5", "height=5", "margin=0", "cup_radius=2", "floor_mm=990"]
+  names = ["width", "height", "margin", "cup_radius", "floor_mm"]
+  at = rng.below(5)
   (right, letter) = (names[at], rng.below(names[at].size))
   (before, after) = (right[..letter], right[letter + 1..])
   name: Text = match rng.below(3) {

@@ -11,9 +11,17 @@ pub type SceneNumber = Int where 0 <= it < 1 << 53
 pub type Side = Int where 1 <= it <= max_side
 pub type Margin = Int where 0 <= it <= max_side
 pub type CupRadius = Int where 2 <= it <= 64
+pub type FloorMillimeters = Int where 1 <= it <= 100_000
 
-// All of these are in pixels. The bin's walls lie within `margin` of the grid's edges.
-pub data Layout { width: Side, height: Side, margin: Margin, cup_radius: CupRadius }
+// The first four are in pixels. The bin's walls lie within `margin` of the grid's edges, and
+// whatever is `floor_mm` or more from the camera is its floor.
+pub data Layout {
+  width: Side,
+  height: Side,
+  margin: Margin,
+  cup_radius: CupRadius,
+  floor_mm: FloorMillimeters? = none,
+}
 
 // A hash of a scene's layout and depths. It tells a retry from another capture with the same
 // number.
@@ -38,8 +46,11 @@ pub fn Scene.from_upload(number: SceneNumber, layout: Layout, depths: [u8]) -> S
 
   if depths.size != 2 * layout.width * layout.height { return none }
 
+  // A scene with no floor has to keep the digest that earlier releases saved for it.
   var hash = sha256.Sha256.new()
-  hash.add("{layout.width} {layout.height} {layout.margin} {layout.cup_radius}\n")
+  hash.add("{layout.width} {layout.height} {layout.margin} {layout.cup_radius}")
+  if layout.floor_mm is some(floor_mm) { hash.add(" {floor_mm}") }
+  hash.add("\n")
   hash.add(depths)
   Scene { number, layout, depths, digest: hash.digest() }
 }
