@@ -1,4 +1,4 @@
-// A slow scorer that follows README.md's "Scores" word for word, for the other tests to compare
+// Slow code that follows README.md's "Scores" and "Items" word for word, for the tests to compare
 // with. It mustn't use any of the real code.
 import ./scenes { Scene }
 
@@ -85,4 +85,36 @@ pub fn ranking(scene: Scene) -> List<(Int, Int, Int)> {
   points.sort_by(((row, column, earned)) => (-earned, row, column))
   points.truncate(256)
   points
+}
+
+// Each surface's rows and columns, in order. Surfaces are in the order of their first pixels.
+pub fn surfaces(scene: Scene, floor_mm: Int) -> List<List<(Int, Int)>> {
+  var left = Map<(Int, Int), Int>()
+  for row in 0..scene.layout.height {
+    for column in 0..scene.layout.width {
+      if not is_inside(scene, scene.layout.margin, row, column) { continue }
+      depth = micrometers(scene, row, column) else continue
+      if depth / 1000 < floor_mm { left[(row, column)] = depth }
+    }
+  }
+
+  var found = List<List<(Int, Int)>>()
+  for start in left.keys() {
+    start_depth = left.swap_remove(start) else continue
+    var members: List<((Int, Int), Int)> = [(start, start_depth)], next = 0
+    while next < members.size {
+      ((row, column), depth) = members[next]
+      next += 1
+      for side in [(row - 1, column), (row + 1, column), (row, column - 1), (row, column + 1)] {
+        if left.get(side) is some(other) and -5000 < other - depth < 5000 {
+          members.push((side, other))
+          _ = left.swap_remove(side)
+        }
+      }
+    }
+
+    found.push(members.map(((place, _)) => place).sorted())
+  }
+
+  found
 }

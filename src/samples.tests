@@ -49,3 +49,26 @@ pub fn cluttered_bin(layout: Layout, edit rng: random.Rng) -> Scene {
 
   scene_of(layout, (row, column) => meters[row * width + column])
 }
+
+// Tiles at five levels that are 3.9 mm apart, so only those at the next level join, and surfaces
+// wind around each other. The lowest levels may be floor. A few pixels are raised or missing.
+pub fn maze(edit rng: random.Rng) -> Scene {
+  layout = Layout {
+    width: 1 + rng.below(70),
+    height: 1 + rng.below(50),
+    margin: rng.below(3),
+    cup_radius: 2 + rng.below(2),
+    floor_mm: [996, 1000, 1001][rng.below(3)],
+  }
+
+  (tall, wide) = (1 + rng.below(9), 1 + rng.below(9))
+  levels = List.filled_by(layout.width * layout.height, _ => rng.below(5))
+  scene_of(layout, (row, column) => {
+    meters = 1.0 - F64(levels[row / tall * layout.width + column / wide]) / 256.0
+    match rng.below(200) {
+      0 => 0.0
+      1..=4 => meters - F64(1 + rng.below(20)) / 2048.0
+      else => meters
+    }
+  })
+}
