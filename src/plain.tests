@@ -118,3 +118,52 @@ pub fn surfaces(scene: Scene, floor_mm: Int) -> List<List<(Int, Int)>> {
 
   found
 }
+
+// The pick's row, column and depth, and the item's score and area.
+pub type Item = (Int, Int, Int, Int, Int)
+
+fn item(scene: Scene, surface: [(Int, Int)]) -> Item? {
+  (radius, members, area) = (scene.layout.cup_radius, Set.of(surface), surface.size)
+  var usable = List<(Int, Int, Int, Int)>()
+  for (row, column) in surface {
+    if row % radius != 0 or column % radius != 0 { continue }
+    (flat, _, _) = parts(scene, row, column) else continue
+    earned = score(scene, row, column) else continue
+    var cup = Set<(Int, Int)>()
+    for down in -radius..=radius {
+      for right in -radius..=radius { cup.add((row + down, column + right)) }
+    }
+
+    if earned > 0 and members.has_all(cup) { usable.push((row, column, flat, earned)) }
+  }
+
+  best = try usable.map(((_, _, _, earned)) => earned).max()
+  flattest = try usable.map(((_, _, flat, _)) => flat).max()
+  (center_row, center_column) = (surface.sum(it => it.0) / area, surface.sum(it => it.1) / area)
+  usable.retain(((_, _, flat, _)) => flattest - flat <= 200)
+  usable.sort_by(((r, c, _, _)) => ((r - center_row).pow(2) + (c - center_column).pow(2), r, c))
+  (row, column, _, _) = usable[0]
+  (row, column, try micrometers(scene, row, column), best, area)
+}
+
+// The listed items, and the counts of floor, missing and other pixels.
+pub fn contents(scene: Scene, floor_mm: Int) -> (List<Item>, (Int, Int, Int)) {
+  var items = List<Item>(), floor = 0, missing = 0, other = 0
+  for surface in surfaces(scene, floor_mm) {
+    if item(scene, surface) is some(found) { items.push(found) } else { other += surface.size }
+  }
+
+  items.sort_by(((row, column, _, earned, _)) => (-earned, row, column))
+  while items.size > 64 and items.pop() is some((_, _, _, _, area)) { other += area }
+
+  for row in 0..scene.layout.height {
+    for column in 0..scene.layout.width {
+      if not is_inside(scene, scene.layout.margin, row, column) { continue }
+      depth = micrometers(scene, row, column)
+      if depth is none { missing += 1 }
+      if depth is some(found) and found / 1000 >= floor_mm { floor += 1 }
+    }
+  }
+
+  (items, (floor, missing, other))
+}

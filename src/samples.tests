@@ -1,7 +1,7 @@
 // Scenes for the other tests.
 import half { F16 }
 import random
-import ./scenes { Layout, Scene, SceneNumber }
+import ./scenes { FloorMillimeters, Layout, Scene, SceneNumber }
 
 // The smallest scene that has room for a cup.
 pub const tiny = Layout { width: 5, height: 5, margin: 0, cup_radius: 2 }
@@ -70,5 +70,31 @@ pub fn maze(edit rng: random.Rng) -> Scene {
       1..=4 => meters - F64(1 + rng.below(20)) / 2048.0
       else => meters
     }
+  })
+}
+
+pub const usual = Layout { width: 64, height: 48, margin: 2, cup_radius: 4, floor_mm: 990 }
+
+// Its first and last rows, its first and last columns, and its depth in meters.
+pub type Block = (Int, Int, Int, Int, F64)
+
+pub const big: Block = (8, 24, 8, 32, 0.875)
+pub const small: Block = (28, 40, 40, 56, 0.9375)
+
+// A floor at 1 m. Where blocks overlap, the later one shows.
+pub fn bin_with(blocks: [Block], layout: Layout = usual, number: SceneNumber = 1) -> Scene {
+  scene_of(layout, number, (row, column) => {
+    for (top, bottom, left, right, meters) in reverse blocks {
+      if top <= row <= bottom and left <= column <= right { return meters }
+    }
+
+    1.0
+  })
+}
+
+pub fn bin_with_81_boxes(number: SceneNumber, floor_mm: FloorMillimeters? = 990) -> Scene {
+  layout = Layout { width: 73, height: 73, margin: 0, cup_radius: 2, floor_mm }
+  scene_of(layout, number, (row, column) => {
+    if 2 <= row % 8 <= 6 and 2 <= column % 8 <= 6 { 0.875 } else { 1.0 }
   })
 }

@@ -53,7 +53,7 @@ fn combine(flatness: Score, clearance: Score, height: Score) -> Score {
 }
 
 // Goes by the worst pixel in the square under the cup, since one gap breaks the seal.
-fn flatness(scene: Scene, row: Int, column: Int, depth: Micrometers) -> Score {
+pub fn flatness(scene: Scene, row: Int, column: Int, depth: Micrometers) -> Score {
   require scene.layout.cup_radius <= row < scene.layout.height - scene.layout.cup_radius,
     scene.layout.cup_radius <= column < scene.layout.width - scene.layout.cup_radius
 
