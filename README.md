@@ -1,6 +1,6 @@
 # Shared grasp scoring service
 
-Picking cells upload depth scenes of bins. Background workers, which the cells share fairly, rank the suction points in each. Controllers fetch a bin's ranking, and are told when it changes. A new scene withdraws the bin's old ranking, and a job for an older scene throws its result away.
+Picking cells upload depth scenes of bins. Background workers, which the cells share fairly, rank the suction points in each. Controllers fetch a bin's ranking, or its items with one pick for each, and are told when it changes. A new scene withdraws the bin's old ranking, and a job for an older scene throws its result away.
 
 ## Running it
 
@@ -15,18 +15,19 @@ Picking cells upload depth scenes of bins. Background workers, which the cells s
 | `HOST`, `PORT` | Where it listens | `127.0.0.1`, `8080` |
 | `HOSTS` | The domain names that it answers to | |
 
-In another terminal, upload a 64 × 48 scene of a box on a bin's floor, fetch its ranking, and listen for changes:
+In another terminal, upload a 64 × 48 scene of a box on a bin's floor, fetch its ranking and its items, and listen for changes:
 
     auth='Authorization: Bearer [REDACTED]'
     python3 -c 'import struct, sys; sys.stdout.buffer.write(b"".join(struct.pack("<e",
       0.9 if 16 <= r <= 32 and 24 <= c <= 40 else 1.0) for r in range(48) for c in range(64)))' |
-      curl -X PUT -H "$auth" --data-binary @- '127.0.0.1:8080/bins/A7/scenes/1?width=64&height=48&margin=2'
+      curl -X PUT -H "$auth" --data-binary @- '127.0.0.1:8080/bins/A7/scenes/1?width=64&height=48&margin=2&floor_mm=990'
     curl -H "$auth" 127.0.0.1:8080/bins/A7/ranking
+    curl -H "$auth" 127.0.0.1:8080/bins/A7/items
     curl -N -H "$auth" 127.0.0.1:8080/bins/A7/events
 
 ## Routes
 
-**`PUT /bins/BIN/scenes/NUMBER?width=W&height=H&margin=M&cup_radius=R&floor_mm=F`** uploads a scene. The body is W × H little-endian 16-bit floats, row by row, each a distance in meters from a camera above the bin. Zero, negative numbers, infinities and NaNs are missing depths. The margin is the border that holds the walls, and `cup_radius` is the suction cup's, from 2 to 64, or 4 if it's left out. Both are in pixels. `floor_mm` is optional, from 1 to 100,000, and changes nothing in the ranking.
+**`PUT /bins/BIN/scenes/NUMBER?width=W&height=H&margin=M&cup_radius=R&floor_mm=F`** uploads a scene. The body is W × H little-endian 16-bit floats, row by row, each a distance in meters from a camera above the bin. Zero, negative numbers, infinities and NaNs are missing depths. The margin is the border that holds the walls, and `cup_radius` is the suction cup's, from 2 to 64, or 4 if it's left out. Both are in pixels. `floor_mm` is optional, and is needed for Items, below. It's a whole number from 1 to 100,000, and changes nothing in the ranking.
 
 | Status | Meaning |
 |-|-|
@@ -41,7 +42,13 @@ In another terminal, upload a 64 × 48 scene of a box on a bin's floor, fetch it
 
     {"bin":"A7","scene":1,"status":"ranked","candidates":[{"row":24,"column":28,"score":906},…]}
 
-**`GET /bins/BIN/events`** is a stream of server-sent events. It sends `changed` at once, and again whenever the bin's number or status changes. Fetch the ranking at each.
+**`GET /bins/BIN/items`** returns the best 64 items of that same scene, by score and then by their picks' rows and columns. `rest` counts the other pixels that are clear of the margin: floor, missing, and those on surfaces that aren't listed. `scene` and `status` are the ranking's, except that a ranked scene without `floor_mm` is `no_floor`. Unless the status is `ranked`, `items` is empty and `rest` is null. A bin that has had no scene gets 404.
+
+    {"bin":"A7","scene":1,"status":"ranked","items":[{"row":24,"column":32,"depth_um":899902,"score":906,"area":289}],"rest":{"floor":2351,"missing":0,"other":0}}
+
+A `ranked` bin with no items is empty if `other` and `missing` are about 0. Otherwise it holds something that the cup can't pick, or that the camera can't see.
+
+**`GET /bins/BIN/events`** is a stream of server-sent events. It sends `changed` at once, and again whenever the bin's number or status changes. Fetch the ranking or the items at each.
 
 `GET /healthz` is the only route that needs no token.
 
@@ -74,6 +81,20 @@ The score is ⌊flatness × (3000 + 2 × clearance + 5 × height) / 10,000⌋. S
 For example, take a 41 × 41 floor at 1 m, with margin 0, R = 4 and the pixel (18, 18) at 1.0009765625 m. At the point (20, 20), U is 976, G is 16 and A is 0. So its parts are 903, 500 and 0, and it scores ⌊361.2⌋ = 361.
 
 On four cores, a 640 × 480 scene is ranked about 20 ms after its upload begins, and the largest takes about a second.
+
+## Items
+
+Only pixels that are clear of the margin count, with their depths in whole micrometers.
+
+- A pixel is **floor** if its depth is `floor_mm` millimeters or more.
+- The others that have a depth form **surfaces**. Two that share a side are on the same surface if their depths differ by less than 5 mm, and so is everything that's joined by a chain of such steps. Corners don't join.
+- A surface's **usable points** are the tried points that score above 0 and whose whole cup lies on it, whether or not they're among the ranking's 256. A surface that has one is an **item**.
+- An item's `score` is the best of its usable points' scores, and its `area` is its number of pixels. Its center is their mean row and mean column, each rounded down.
+- Its **pick** is the usable point nearest to the center in a straight line, of those whose flatness is at most 200 below that of its flattest. Ties go by row and then by column. `depth_um` is the depth there.
+
+**Things that touch at about the same height count as one item.** Two such boxes get one pick, which may lie on the seam between them.
+
+**To choose `floor_mm`,** capture the empty bin, and take the smallest depth that's clear of the margin, since the floor may be tilted or bowed. Subtract a few millimeters for the camera's noise, but less than the height of your thinnest item. For a floor at 1 m, that might be 990. If it's too large, the floor is listed as an item, and if it's too small, thin items count as floor and their bin looks empty. To check it, upload the empty bin, which should have no items and an `other` of 0.
 
 ## What's proved, and what's tested
 

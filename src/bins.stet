@@ -5,6 +5,7 @@ import url
 import server/http { Accepted, Order, Reply, Request, Response, SignedIn }
 import server/updates
 import server/verbs { Verbs }
+import ./items { Item, Rest }
 import ./refusals
 import ./scenes { CupRadius, FloorMillimeters, Layout, Margin, Scene, SceneNumber, Side }
 import ./state { Bin, BinId, Waiting, database }
@@ -15,6 +16,7 @@ pub fn add_routes(edit router: http.Router<Text>) {
   })
 
   router.read("GET /bins/:bin/ranking", show_ranking)
+  router.read("GET /bins/:bin/items", show_items)
   router.stream("GET /bins/:bin/events", watch_ranking)
 }
 
@@ -152,6 +154,34 @@ fn reply_for(bin: BinId, stored: Bin) -> RankingReply {
       })
 
       RankingReply { bin, scene, status, candidates }
+    }
+  }
+}
+
+type ItemsStatus = scoring | ranked | refused | no_floor
+
+data ItemsReply {
+  bin: Text,
+  scene: SceneNumber,
+  status: ItemsStatus,
+  items: List<Item> = [],
+  rest: Rest? = none,
+}
+
+ItemsReply is Json { writes_null = true }
+
+fn show_items(_: SignedIn<Text>, bin: BinId) -> ItemsReply {
+  items_reply_for(bin, error.found(database.state().bins.get(bin)))
+}
+
+fn items_reply_for(bin: BinId, stored: Bin) -> ItemsReply {
+  scene = stored.scene_number()
+  match stored {
+    :waiting(_) => ItemsReply { bin, scene, status: :scoring }
+    :refused(_) => ItemsReply { bin, scene, status: :refused }
+    :ranked(ranked) => {
+      contents = ranked.ranking.contents else return ItemsReply { bin, scene, status: :no_floor }
+      ItemsReply { bin, scene, status: :ranked, items: contents.items, rest: contents.rest }
     }
   }
 }

@@ -1,7 +1,7 @@
 // Scores the depth scenes that picking cells upload, and keeps each bin's ranked grasp points.
 // bins.stet has the routes, state.stet the data, and workers.stet the background jobs, which call
-// rankings.stet and scoring.stet. refusals.stet records the scenes that there was no room for.
-// NOTES.md lists what must always hold.
+// rankings.stet, scoring.stet and items.stet. refusals.stet records the scenes that there was no
+// room for. NOTES.md lists what must always hold.
 
 import cores
 import error

@@ -76,6 +76,7 @@ test "data from before there were floors opens, and its scenes have none" {
     expect becomes_true(1s, () => is_ranked(bin, 1))
     expect north.get("/bins/{bin}/ranking").json_at("candidates")
       == `[{"row":2,"column":2,"score":300}]`
+    expect north.get("/bins/{bin}/items").text_at("status") == "no_floor"
 
     expect upload(north, bin, empty_bin(1)).status() == 202
     with_floor = scene_of(Layout { ..tiny, floor_mm: 990 }, (_, _) => 1.0)

@@ -1,5 +1,6 @@
-// A scene's best suction points, in order.
+// A scene's best suction points, in order, and its items if it has a floor.
 import server/store
+import ./items { Contents }
 import ./scenes { Scene, SceneNumber }
 import ./scoring { Score }
 
@@ -17,10 +18,12 @@ spec fn comes_before(earlier: Candidate, later: Candidate) -> Bool {
   (-earlier.score, earlier.row, earlier.column) < (-later.score, later.row, later.column)
 }
 
-// Only `rank` makes one, so `scene_number` is that of the scene that was scored.
+// Only `rank` makes one, so `scene_number` is that of the scene that was scored. The items are
+// part of it, so they can't be stored or withdrawn without it, or come from another scene.
 pub type Ranking {
   pub readonly scene_number: SceneNumber,
   pub readonly candidates: List<Candidate>,
+  pub readonly contents: Contents? = none,  // None if the scene has no floor.
 }
   // It's sorted by score, highest first, and then by row and by column.
   claim every i in 1..@candidates.size {
@@ -64,7 +67,8 @@ pub fn rank(scene: Scene) -> Ranking {
 
   claim result.candidates.size <= 256
 
-  Ranking { scene_number: scene.number, candidates: best_candidates(scene) }
+  contents = scene.layout.floor_mm.map(floor_mm => items.find(scene, floor_mm))
+  Ranking { scene_number: scene.number, candidates: best_candidates(scene), contents }
 }
 
 // Tries the points whose row and column are multiples of the cup's radius. So a larger cup has more
