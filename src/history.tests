@@ -6,6 +6,7 @@ import runtime
 import tasks
 import server/scenarios { becomes_true, kill, power_loss, start, wait }
 import ./clients { cell, cell_tokens, is_ranked, upload }
+import ./items { Item, Rest }
 import ./main { serve }
 import ./plain
 import ./rankings
@@ -36,15 +37,22 @@ const bins = ["a", "b", "c"]
 
 data Point { row: Int, column: Int, score: Int }
 data Fetched is Json { bin: Text, scene: Int, status: Text, candidates: List<Point> }
+data FetchedItems is Json { bin: Text, scene: Int, status: Text, items: List<Item>, rest: Rest? }
 
 // What a bin should hold. Once its ranking has been fetched, only a newer scene may withdraw it.
 data Newest { scene: Scene, is_refused: Bool = false, was_ranked: Bool = false }
 
 // Bins share their scene numbers but not their depths, so a ranking in the wrong bin would show.
+// So would its items, since each capture ends in a box of its own height. One in three has no
+// floor.
 fn capture(bin: Int, number: Int, take_number: Int) -> Scene {
-  var rng = random.new(100 * bin + 10 * number + take_number)
-  layout = Layout { width: 11, height: 9, margin: 0, cup_radius: 2 }
-  Scene.from_upload(number, layout, cluttered_bin(layout, edit rng).depths)
+  id = 100 * bin + 10 * number + take_number
+  var rng = random.new(id)
+  floor_mm: Int? = if (bin + number + take_number) % 3 == 0 { none } else { 1990 }
+  layout = Layout { width: 11, height: 9, margin: 0, cup_radius: 2, floor_mm }
+  box = scene_of(Layout { ..layout, height: 6 }, (_, _) => 0.25 + F64(id) / 4096.0)
+  depths = cluttered_bin(layout, edit rng).depths + box.depths
+  Scene.from_upload(number, Layout { ..layout, height: 15 }, depths)
     else panic("each pixel has a depth")
 }
 
@@ -111,6 +119,30 @@ fn expect_fetch(bin: Str, edit model: Map<Text, Newest>) {
   } else {
     expect fetched.status == "scoring" and fetched.candidates.is_empty() and not newest.was_ranked
   }
+
+  expect_items(bin, edit newest)
+}
+
+// This shares `was_ranked` with the ranking's fetch, so neither route may lag behind the other.
+fn expect_items(bin: Str, edit newest: Newest) {
+  fetched = json.decode<FetchedItems>(cell("east").get("/bins/{bin}/items").body)
+  expect fetched.bin == bin and fetched.scene == newest.scene.number
+  if fetched.status != "ranked" { expect fetched.items.is_empty() and fetched.rest is none }
+
+  if newest.is_refused {
+    expect fetched.status == "refused"
+  } else if fetched.status == "scoring" {
+    expect not newest.was_ranked
+  } else {
+    newest.was_ranked = true
+    expect fetched.status
+      == if newest.scene.layout.floor_mm is none { "no_floor" } else { "ranked" }
+    floor_mm = newest.scene.layout.floor_mm else return
+    listed = fetched.items.map(it => (it.row, it.column, Int(it.depth_um), Int(it.score), it.area))
+    rest = fetched.rest else panic("a ranked scene has its counts")
+    expect (listed, (rest.floor, rest.missing, rest.other))
+      == plain.contents(newest.scene, floor_mm)
+  }
 }
 
 test "bins that wait together with the same scene number each get their own ranking" {
@@ -125,7 +157,9 @@ test "bins that wait together with the same scene number each get their own rank
   expect Set.of(model.map((_, newest) => plain.ranking(newest.scene))).size == 3
 }
 
-test "each bin shows its own newest scene's ranking or none, and ends with it" (seed: Int) {
+test "each bin shows its own newest scene's ranking and items or none, and ends with them" (
+  seed: Int,
+) {
   set_time_limit(120s)
   var rng = random.new(seed), model = Map<Text, Newest>()
   scenarios.run(main, settings: [cell_tokens, "WORKERS={1 + rng.below(3)}"], () => {
@@ -178,6 +212,7 @@ test "whatever fails, a bin never shows a scene that's older than one that got 4
     for at, (_, number) in uploads {
       if replies[at].end is :status(202 | 429) {
         expect cell("east").get("/bins/a/ranking").int_at("scene") >= number
+        expect cell("east").get("/bins/a/items").int_at("scene") >= number
       }
     }
 

@@ -98,3 +98,23 @@ test "a scene of any shape is ranked in 128 KB of memory" (seed: Int) {
   limits = tasks.Limits { memory: 128 << 10 }
   expect tasks.isolated(limits, () => rank(scene).scene_number) == scene.number
 }
+
+test "a floor takes at most half a byte more for each pixel, whatever is on it" {
+  set_time_limit(120s)
+  (width, height) = each((4096, 130), (65, 4096))
+  pattern = each(0..4)
+  layout = Layout { width, height, margin: 0, cup_radius: 2, floor_mm: 990 }
+  scene = scene_of(layout, (row, column) => {
+    is_raised = match pattern {
+      0 => true
+      1 => (row + column) % 2 == 0                  // Specks.
+      2 => row % 6 < 5 and column % 6 < 5           // Items that just fit the cup.
+      else => column % 2 == 0 or row == height - 1  // A comb, whose teeth are all reached at once.
+    }
+
+    if is_raised { 0.875 } else { 1.0 }
+  })
+
+  limits = tasks.Limits { memory: (128 << 10) + width * height / 2 }
+  expect tasks.isolated(limits, () => rank(scene).contents is not none)
+}
