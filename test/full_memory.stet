@@ -1,5 +1,5 @@
-// Fills the built server's memory, which a scenario test can't do: first with bins, and then with
-// the largest scenes.
+// Fills the built server's memory, which a scenario test can't do: with bins, with the largest
+// scenes, and with bins that have items.
 import exec
 import half { F16 }
 import json { Json }
@@ -172,13 +172,19 @@ fn fill_with_bins(api: web.Client, stranger: web.Client) {
 }
 
 // There's only just room to accept one of these, which leaves little for scoring it.
-fn fill_with_large_scenes(api: web.Client) {
-  server = start("152M", "large")
+// With a floor at 2 m, each is one item that covers the scene, which takes the most memory to find.
+fn fill_with_large_scenes(api: web.Client, has_floor: Bool) {
+  server = start("152M", if has_floor { "large-with-floor" } else { "large" })
   depths = floor(4096 * 2048)
   request = web.Request { method: "PUT", body: :bytes("application/octet-stream", depths) }
   var accepted = List<Int>()
   for bin in 0..12 {
-    path: Url = "/bins/{bin}/scenes/1?width=4096&height=2048&margin=0&cup_radius=2"
+    path: Url = if has_floor {
+      "/bins/{bin}/scenes/1?width=4096&height=2048&margin=0&cup_radius=2&floor_mm=2000"
+    } else {
+      "/bins/{bin}/scenes/1?width=4096&height=2048&margin=0&cup_radius=2"
+    }
+
     status = api.send(path, request).status() else panic("an upload got no answer")
     match status {
       202 => accepted.push(bin)
@@ -192,9 +198,38 @@ fn fill_with_large_scenes(api: web.Client) {
   stop(server)
 }
 
+// These are about the smallest scenes to have a full ranking and 64 items, so each takes more room
+// once it's ranked.
+fn fill_with_items(api: web.Client) {
+  server = start("64M", "items")
+  var depths = List<u8>(), bins = 0
+  for row in 0..47 {
+    for column in 0..47 {
+      depths.put_le16(F16.from_f64(if row % 6 < 5 and column % 6 < 5 { 0.5 } else { 1.0 }).bits())
+    }
+  }
+
+  for _ in 0..50_000 {
+    path: Url = "/bins/{bins}/scenes/1?width=47&height=47&margin=0&cup_radius=2&floor_mm=990"
+    match send(api, path, depths) {
+      202 => bins += 1
+      429 => _ = tasks.sleep(10ms)
+      507 => {
+        if bins < 1000 { panic("only {bins} bins fitted") }
+        for bin in 0..bins { expect_ranked(api, bin) }
+        return stop(server)
+      }
+      status => panic("an upload got {status}")
+    }
+  }
+
+  panic("no upload got 507")
+}
+
 fn main() {
   url = settings.url("URL") else panic("URL isn't set")
   api = web.Client { site: web.site(url), auth: web.bearer_from_secret(token, url) }
   fill_with_bins(api, stranger: web.Client { site: web.site(url) })
-  fill_with_large_scenes(api)
+  for has_floor in [false, true] { fill_with_large_scenes(api, has_floor) }
+  fill_with_items(api)
 }

@@ -12,6 +12,10 @@ import web
 data Point is Json { row: Int, column: Int, score: Int }
 data Ranking is Json { scene: Int, status: Text, candidates: List<Point> }
 
+data Item { row: Int, column: Int, area: Int }
+data Rest { floor: Int, missing: Int, other: Int }
+data Contents is Json { status: Text, items: List<Item>, rest: Rest? }
+
 const width = 4096
 const height = 2048
 const token: Literal = "north-0123456789abcdef"
@@ -69,6 +73,57 @@ fn expect_item_first(api: web.Client, number: Int, item_column: Int) {
   panic("the scene wasn't ranked within a minute")
 }
 
+// Uploads the largest scene with a floor and the smallest cup, and waits for its items.
+fn contents_of(api: web.Client, bin: Int, meters: fn(Int, Int) -> F64) -> Contents {
+  var depths = List<u8>()
+  for row in 0..height {
+    for column in 0..width { depths.put_le16(F16.from_f64(meters(row, column)).bits()) }
+  }
+
+  path: Url =
+    "/bins/{bin}/scenes/1?width={width}&height={height}&margin=0&cup_radius=2&floor_mm=990"
+  request = web.Request { method: "PUT", body: :bytes("application/octet-stream", depths) }
+  if api.send(path, request).status() != 202 { panic("not accepted") }
+
+  for _ in 0..1200 {
+    contents = api.get_json<Contents>("/bins/{bin}/items")
+    if contents.status == "ranked" { return contents }
+    _ = tasks.sleep(50ms)
+  }
+
+  panic("the items weren't found within a minute")
+}
+
+fn expect_items_of_hard_scenes(api: web.Client) {
+  // One surface winds down and up between 512 slits, which are open at alternate ends.
+  winding = contents_of(api, 0, (row, column) => {
+    gap = if column % 16 == 7 { height - 1 } else { 0 }
+    if column % 8 == 7 and row != gap { 1.0 } else { 0.5 }
+  })
+
+  slits = 512 * (height - 1)
+  if winding.items != [Item { row: 1022, column: 2044, area: width * height - slits }]
+      or winding.rest != Rest { floor: slits, missing: 0, other: 0 } {
+    panic("the winding surface gave {winding}")
+  }
+
+  // Every pixel is a surface of its own.
+  specks = contents_of(api, 1, (row, column) => if (row + column) % 2 == 0 { 0.5 } else { 0.75 })
+  if specks.items != [] or specks.rest != Rest { floor: 0, missing: 0, other: width * height } {
+    panic("the specks gave {specks}")
+  }
+
+  // There are 341 × 682 items that just fit the cup, and slivers along two sides.
+  boxes =
+    contents_of(api, 2, (row, column) => if row % 6 < 5 and column % 6 < 5 { 0.5 } else { 1.0 })
+  raised = (341 * 5 + 2) * (682 * 5 + 4)
+  rest = Rest { floor: width * height - raised, missing: 0, other: raised - 64 * 25 }
+  if boxes.items != List.filled_by(64, i => Item { row: 20, column: 20 + 6 * i, area: 25 })
+      or boxes.rest != rest {
+    panic("the boxes gave {boxes}")
+  }
+}
+
 fn main() {
   url = settings.url("URL") else panic("URL isn't set")
   api = web.Client { site: web.site(url), auth: web.bearer_from_secret(token, url) }
@@ -94,5 +149,7 @@ fn main() {
   if exec.stop(server, :term, 30s) is not :exited(0) { panic("the server didn't stop cleanly") }
   server = start()
   expect_item_first(api, 4, 1024)
+
+  expect_items_of_hard_scenes(api)
   _ = exec.stop(server, :term, 30s)
 }
