@@ -175,6 +175,18 @@ fn show_items(_: SignedIn<Text>, bin: BinId) -> ItemsReply {
 }
 
 fn items_reply_for(bin: BinId, stored: Bin) -> ItemsReply {
+  // A controller gets all of the items that were stored with the ranking, and none until then.
+  claim result.bin == bin and result.scene == reply_for(bin, stored).scene
+  claim if stored is :ranked(ranked) and ranked.ranking.contents is some(contents) {
+    result.status is :ranked and result.items == contents.items and result.rest == contents.rest
+  } else {
+    result.items.is_empty() and result.rest is none and match reply_for(bin, stored).status {
+      :scoring => result.status is :scoring
+      :refused => result.status is :refused
+      :ranked => result.status is :no_floor
+    }
+  }
+
   scene = stored.scene_number()
   match stored {
     :waiting(_) => ItemsReply { bin, scene, status: :scoring }

@@ -67,6 +67,13 @@ pub fn rank(scene: Scene) -> Ranking {
 
   claim result.candidates.size <= 256
 
+  // The items are those of this scene, with its own floor.
+  claim if scene.layout.floor_mm is some(floor_mm) {
+    identical(result.contents, some(items.find(scene, floor_mm)))
+  } else {
+    result.contents is none
+  }
+
   contents = scene.layout.floor_mm.map(floor_mm => items.find(scene, floor_mm))
   Ranking { scene_number: scene.number, candidates: best_candidates(scene), contents }
 }

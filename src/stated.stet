@@ -1,5 +1,6 @@
-// The parts of a score as README.md states them, for the claims in scoring.stet. None of this is
-// built, and it shares no constant or helper with that code, apart from reading a depth.
+// Scores and surfaces as README.md states them, for the claims about them. None of this is built,
+// and it shares no constant or helper with the code, apart from reading a depth.
+import ./pixels { Pixel }
 import ./scenes { Layout, Scene }
 
 // What flatness would be if this were the worst pixel under the cup.
@@ -42,4 +43,36 @@ pub spec fn height(scene: Scene, row: Int, column: Int, depth: Int) -> Int {
   total = [2, 4, 8].sum(radii => ring_drop(scene, row, column, depth, radii))
   count = [2, 4, 8].sum(radii => ring_count(scene, row, column, depth, radii))
   if count == 0 { 0 } else { (total / count / 20).clamp(0, 1000) }
+}
+
+// Whether the pixel is clear of the margin, and has a depth that isn't floor.
+pub spec fn is_on_surface(scene: Scene, floor_mm: Int, pixel: Pixel) -> Bool {
+  scene.layout.is_clear_of(scene.layout.margin, pixel.row, pixel.column)
+    and scene.depth_at(pixel.row, pixel.column) is some(depth)
+    and depth / 1000 < floor_mm
+}
+
+// Whether two such pixels share a side, and differ by less than 5 mm.
+pub spec fn is_step(scene: Scene, floor_mm: Int, from: Pixel, to: Pixel) -> Bool {
+  is_on_surface(scene, floor_mm, from)
+    and is_on_surface(scene, floor_mm, to)
+    and (from.row - to.row).abs() + (from.column - to.column).abs() == 1
+    and scene.depth_at(from.row, from.column) is some(here)
+    and scene.depth_at(to.row, to.column) is some(there)
+    and -5000 < here - there < 5000
+}
+
+pub spec fn has_chain(scene: Scene, floor_mm: Int, from: Pixel, to: Pixel, steps: Int) -> Bool {
+  if steps <= 0 { return from == to and is_on_surface(scene, floor_mm, to) }
+  any last: Pixel {
+    is_step(scene, floor_mm, last, to) and has_chain(scene, floor_mm, from, last, steps - 1)
+  }
+}
+
+pub spec data Steps { count: Int }
+
+pub spec fn on_same_surface(scene: Scene, floor_mm: Int, from: Pixel, to: Pixel) -> Bool {
+  opaque
+
+  any steps: Steps { has_chain(scene, floor_mm, from, to, steps.count) }
 }

@@ -3,11 +3,20 @@ import ./plain
 import ./samples { maze, scene_of, tiny }
 import ./scenes { Layout }
 
+fn trace_all(scene: Scene, floor_mm: FloorMillimeters) -> List<Surface> {
+  var found = List<Surface>(), traced = PixelSet(scene.layout.width, Pixel { row: 0, column: 0 })
+  for row in 0..scene.layout.height {
+    for column in 0..scene.layout.width {
+      found.push(trace_from(scene, floor_mm, Pixel { row, column }, edit traced) else continue)
+    }
+  }
+
+  found
+}
+
 // Each surface's area, and its center's row and column.
 fn measures(scene: Scene, floor_mm: FloorMillimeters) -> List<(Int, Int, Int)> {
-  var found = List<(Int, Int, Int)>()
-  trace_all(scene, floor_mm, it => found.push((it.area, it.center.row, it.center.column)))
-  found
+  trace_all(scene, floor_mm).map(it => (it.pixels.size, it.center.row, it.center.column))
 }
 
 // A digit stands that many steps of 3.9 mm above 0.5 m. A dot is floor, and a space is missing.
@@ -46,12 +55,12 @@ test "a maze has the surfaces that README.md describes" (seed: Int) {
   var rng = random.new(seed), found = List<List<(Int, Int)>>()
   scene = maze(edit rng)
   floor_mm = scene.layout.floor_mm else panic("a maze has a floor")
-  trace_all(scene, floor_mm, surface => {
+  for surface in trace_all(scene, floor_mm) {
     var places = List<(Int, Int)>()
     surface.pixels.each(pixel => places.push((pixel.row, pixel.column)))
-    expect surface.area == places.size
+    expect surface.pixels.size == places.size
     found.push(places)
-  })
+  }
 
   expect found == plain.surfaces(scene, floor_mm)
 }
