@@ -20,8 +20,6 @@ proof fn joined_by(scene: Scene, floor_mm: Int, from: Pixel, to: Pixel, steps: S
 pub proof fn starts(scene: Scene, floor_mm: Int, pixel: Pixel) {
   require is_on_surface(scene, floor_mm, pixel)
   claim on_same_surface(scene, floor_mm, pixel, pixel)
-
-  joined_by(scene, floor_mm, pixel, pixel, Steps { count: 0 })
 }
 
 pub proof fn extends(scene: Scene, floor_mm: Int, from: Pixel, last: Pixel, to: Pixel) {
@@ -50,6 +48,8 @@ proof fn follows(scene: Scene, floor_mm: Int, other: Pixel, from: Pixel, to: Pix
     }
   } by {
     follows(scene, floor_mm, other, from, last, steps - 1)
+
+    // The last step can be taken in either direction.
     if on_same_surface(scene, floor_mm, other, last) { extends(scene, floor_mm, other, last, to) }
     if on_same_surface(scene, floor_mm, other, to) { extends(scene, floor_mm, other, to, last) }
   }

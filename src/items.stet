@@ -78,9 +78,6 @@ pub fn find(scene: Scene, floor_mm: FloorMillimeters) -> Contents {
     invariant are_found(scene, floor_mm, traced, items)
 
     for column in 0..scene.layout.width {
-      invariant surfaces.is_traced_before(scene, floor_mm, row, column, traced)
-      invariant are_found(scene, floor_mm, traced, items)
-
       try_surface(scene, floor_mm, Pixel { row, column }, edit traced, edit items)
     }
   }
@@ -129,7 +126,6 @@ fn try_surface(
       and not on_same_surface(scene, floor_mm, other.pick(), item.pick())
   } by {
     chains.parted(scene, floor_mm, old traced, item.pick(), other.pick())
-    chains.parted(scene, floor_mm, old traced, other.pick(), item.pick())
   }
 
   keep_if_best(edit best, item)
@@ -203,10 +199,6 @@ fn holds_cup(surface: Surface, center: Pixel, radius: CupRadius) -> Bool {
   claim if result { has_cup(surface, center, radius) }
 
   for row in center.row - radius..=center.row + radius {
-    invariant every pixel: Pixel {
-      if is_under_cup(center, radius, pixel) and pixel.row < row { surface.pixels.contains(pixel) }
-    }
-
     for column in center.column - radius..=center.column + radius {
       invariant every pixel: Pixel {
         if is_under_cup(center, radius, pixel) and (pixel.row, pixel.column) < (row, column) {
@@ -247,8 +239,6 @@ fn count_rest(scene: Scene, floor_mm: FloorMillimeters, listed_area: Int) -> Res
   Layout { width, height, margin, .. } = scene.layout
   var floor = 0, missing = 0, on_surfaces = 0
   for row in margin..height - margin {
-    invariant floor + missing + on_surfaces == (row - margin) * max(width - 2 * margin, 0)
-
     for column in margin..width - margin {
       invariant floor + missing + on_surfaces
         == (row - margin) * max(width - 2 * margin, 0) + column - margin

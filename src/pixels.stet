@@ -13,7 +13,7 @@ pub type PixelSet {
   pub readonly origin: Pixel,
   pub readonly size: Int = 0,
   bits: BitSet = BitSet.new(),
-  lowest: Size = 0,
+  lowest: Size = 0,  // Where the search for the first pixel starts.
 }
   claim is_in_grid(@width, @origin)
   claim @size == count_below(@bits, max_pixels)

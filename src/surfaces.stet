@@ -77,10 +77,7 @@ pub fn trace_from(
   proof chains.starts(scene, floor_mm, first)
   loop {
     decreases max_pixels - found.size
-    invariant found.width == scene.layout.width and found.origin == first
-    invariant reached.width == scene.layout.width and reached.origin == first
     invariant traced.width == scene.layout.width and traced.origin == Pixel { row: 0, column: 0 }
-    invariant 0 <= found.size <= max_pixels
     invariant found.size > 0 and found.contains(first) or reached.contains(first)
     invariant 0 <= row_total <= (max_side - 1) * found.size
     invariant 0 <= column_total <= (max_side - 1) * found.size
@@ -88,6 +85,7 @@ pub fn trace_from(
       traced.contains(pixel) == ((old traced).contains(pixel) or found.contains(pixel))
     }
 
+    // What's found is all on the surface of `first`, and none of it belongs to an earlier one.
     invariant every pixel: Pixel {
       if found.contains(pixel) {
         on_same_surface(scene, floor_mm, first, pixel) and not (old traced).contains(pixel)
@@ -152,7 +150,6 @@ fn reach_neighbors(
 
   depth = surface_depth(scene, floor_mm, pixel) else panic("only a surface's pixels are reached")
   for at, (down, right) in sides {
-    invariant reached.width == old reached.width and reached.origin == old reached.origin
     invariant every other: Pixel {
       is_done = sides[..at].has((other.row - pixel.row, other.column - pixel.column))
       reached.contains(other)
