@@ -32,8 +32,8 @@ None.
 - A margin that leaves no room for the cup gives an empty ranking, and not an error. Candidates that score 0 are listed if there's room.
 - A cell that has 32 scenes waiting may still replace one of its own.
 - A scene that's replaced before its turn is never scored. A cell's turn goes to its scene that has been in line longest.
-- A job that hasn't stored its ranking about 10 seconds after it started is taken to have failed, and goes to the back of its cell's line. If it was only slow, the scene is scored twice, which changes no answer. The largest scene takes under a second, so that needs `WORKERS` to be many times the number of cores.
-- A job that has started isn't interrupted, so a cell may wait for other cells' running jobs. If there are more busy cells than workers, it also waits for a round of turns, which has one job for each busy cell. Turns count jobs, and not the time that they take, so a cell with the largest scenes gets about 25 times the scoring time of one at 640 × 480.
+- A job that hasn't stored its ranking about 10 seconds after it started is taken to have failed, and goes to the back of its cell's line. If it was only slow, the scene is scored twice, which changes no answer. The largest scene takes under a second, or up to about three with a floor, so that needs `WORKERS` to be several times the number of cores.
+- A job that has started isn't interrupted, so a cell may wait for other cells' running jobs. If there are more busy cells than workers, it also waits for a round of turns, which has one job for each busy cell. Turns count jobs, and not the time that they take, so a cell with the largest scenes gets about 25 times the scoring time of one at 640 × 480, and a floor makes a job two to eight times as long.
 - Changes that come close together may be reported by one event. A controller may listen to a bin that has had no scene yet, and each cell may have 100 streams open. Another gets 429.
-- Bins are never forgotten, and only the server's memory limits their number. A ranked one takes about 7 KB. When memory or the disk is full, uploads get 507, and a waiting scene stays until there's room to save its ranking. A scene that uses up the memory as it's read or saved may get 500 or 503 instead.
-- Scenes of under about 3,000 pixels are smaller than their rankings. So once bins have filled the memory, those that are waiting can stay unranked until the server is given more, despite rule 5.
+- Bins are never forgotten, and only the server's memory limits their number. A ranked one takes about 7 KB, and up to 3 KB more for its items. When memory or the disk is full, uploads get 507, and a waiting scene stays until there's room to save its ranking. A scene that uses up the memory as it's read or saved may get 500 or 503 instead.
+- Scenes of under about 3,000 pixels, or 4,500 if they have 64 items, are smaller than their rankings. So once bins have filled the memory, those that are waiting can stay unranked until the server is given more, despite rule 5.

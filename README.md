@@ -96,6 +96,8 @@ Only pixels that are clear of the margin count, with their depths in whole micro
 
 **To choose `floor_mm`,** capture the empty bin, and take the smallest depth that's clear of the margin, since the floor may be tilted or bowed. Subtract a few millimeters for the camera's noise, but less than the height of your thinnest item. For a floor at 1 m, that might be 990. If it's too large, the floor is listed as an item, and if it's too small, thin items count as floor and their bin looks empty. To check it, upload the empty bin, which should have no items and an `other` of 0.
 
+With a floor, a 640 × 480 scene takes about 60 ms, and the largest takes one to three seconds.
+
 ## What's proved, and what's tested
 
 **Proved about the stored data,** given that the store library works as it says:
@@ -104,6 +106,7 @@ Only pixels that are clear of the margin count, with their depths in whole micro
 - A scene with a higher number, or with the bin's refused one, is accepted unless it would be its cell's 33rd, or can't be saved. One with a lower number is stale, and one with an accepted scene's number is a repeat exactly when its hash is the same.
 - Recording a refusal leaves a bin with just that number if it's the highest yet, and otherwise leaves the bin exactly as it was. It changes no other bin.
 - A reply holds the whole of the ranking that was read from the store, in its order, or no points if the scene is waiting or was refused, and its status says which.
+- A reply from the items route has the same scene number as the ranking's, and all of the items and counts that were stored with that ranking. Otherwise it has none, and its status says why.
 
 These go by numbers and hashes. That a refusal is recorded before the cell is told, that a job scores its own bin's scene, that different scenes have different hashes, that each waiting scene counts toward its own cell's 32, and that a route reads the bin that was asked for are only tested.
 
@@ -112,22 +115,34 @@ These go by numbers and hashes. That a refusal is recorded before the cell is to
 - It has at most 256 points, each one that's tried, and no place twice. A point that's tried is left out only if the list has 256 that come before it in that order.
 - No candidate lies on a missing depth or inside the margin, and every score is from 0 to 1000.
 - Each score follows the rule under Scores. One above 0 has no missing pixel under the cup, and none that's 10 mm or more above or below the point.
-- Scoring ends, and doesn't panic, unless memory runs out.
+- Scoring and finding items both end, and don't panic, unless memory runs out.
 
-These stop at turning a 16-bit float into micrometers. That it gives the right depth and doesn't panic is tested, on all 65,536 patterns.
+**Proved about items,** for every scene:
+- A ranking holds the items of the very scene that was scored, by that scene's floor, or none if it has no floor.
+- Every pixel under a pick's cup is clear of the margin, has a depth, isn't floor, and is on the same surface as the pick. No two picks are on the same surface.
+- A pick is a tried point that scores above 0, and `depth_um` is the depth there.
+- At most 64 are listed, sorted by score, highest first, then by row and by column.
+- The listed areas and the three counts add up to the number of pixels that are clear of the margin. `other` is worked out as what's left, so this doesn't show that an area is right.
+
+That the best 64 items are all found, that each has the right score, area and pick, and that each count is right are only tested, against a slow version on drawn scenes.
+
+The proofs about scoring and items stop at turning a 16-bit float into micrometers. That it gives the right depth and doesn't panic is tested, on all 65,536 patterns.
 
 **Proved about a worker's turn:** given the cell's waiting scenes, it starts the one that has been due longest, if any is due. A scene that it starts isn't due again for 10 seconds. Listing those scenes, keeping that record between turns and the order of the cells' turns are only tested.
 
 **Only tested:**
 - Reading requests and writing JSON, and refusing callers without a token.
-- Each bin shows its own newest scene's ranking, through drawn histories of uploads, refusals, crashes and power losses.
+- Each bin shows its own newest scene's ranking and items, through drawn histories of uploads, refusals, crashes and power losses.
 - After a 429, a bin never shows an older scene, whatever fails and whichever uploads race with it.
 - The built server, with its memory full, marks a bin as refused for scenes from 8 KB to 16 MiB, sent alone or four at once. A disk that fills as a scene is written does the same in a simulation.
 - An upload with an unknown name in its query gets 400, which names it.
+- The server doesn't start with a token of under 16 bytes, and then neither shows it nor writes to its data.
+- Data from before `floor_mm` opens, its scenes have no floor, and they can be sent again.
 - A number can't be reused with another pixel, margin, cup radius, floor or shape.
 - An accepted scene gets its ranking through crashes, power losses, a full disk and failed jobs. A failed job is tried again however busy its cell is.
 - Other cells' backlogs don't hold up a cell's scene for more than a round. That's tried with up to four cells, one to four workers, slow and quick scenes, and a cell that keeps replacing its scene.
 - Busy cells whose scenes take equally long get equal turns, however many scenes each sends.
 - Controllers are told of changes, and a cell is held to 100 streams.
 - A body over 16 MiB gets 413, and an upload gets 507 when the disk is full or bins have filled the memory.
-- Scoring takes at most 128 KB beyond the scene itself, and the built server ranks the largest scene even when there was only just room to accept it.
+- Scoring takes at most 128 KB beyond the scene itself, and finding items at most half a byte more for each pixel. The built server ranks the largest scene, with or without a floor, even when there was only just room to accept it.
+- The built server finds the items of the largest scene when it's one winding surface, eight million specks or 230,000 boxes.
