@@ -1,12 +1,12 @@
 # Notes
 
 ## Open questions
-None.
+- **May a filled pixel itself be a candidate or a pick?** It isn't, today. SPEC.md and rule 3 say that no candidate lies on a pixel with missing depth, and the ticket for `fill_holes` doesn't lift that, nor does any of its cases fill a point that's tried. So a cup may cover filled pixels, but is only centered on a measured one. The cost is that an item with room for just one cup isn't listed if the camera drops that very pixel. The alternative is to reword rule 3, and try filled points too.
 
 ## Rules that must always hold
 1. A bin's ranking always comes from the highest scene number received for that bin, whether that scene was accepted or refused. A stale job never replaces a newer ranking.
 2. A ranking is sorted by score, highest first, and then by row and by column.
-3. No candidate lies on a pixel with missing depth, or inside the border margin.
+3. No candidate lies on a pixel with missing depth, even one that's filled, or inside the border margin.
 4. Every score lies between 0 and 1000.
 5. An accepted scene gets its ranking, and its items if it has a floor, even after a crash, unless a newer scene is received first.
 6. One cell's backlog doesn't hold up the other cells, or get it more turns than they have.
@@ -16,6 +16,9 @@ None.
 10. A pick's whole cup lies on its own item, never on the floor or across two surfaces, and no item is listed twice.
 11. The listed items' areas and the three counts in `rest` add up to exactly the number of pixels clear of the margin.
 12. A bin's items always come from the same scene as its ranking: the highest number received.
+13. Without `fill_holes=1`, no pixel is filled, and the option costs a scene no time.
+14. Filling never changes a depth that the camera measured.
+15. A missing pixel that isn't filled makes every cup over it score 0.
 
 ## Other rules
 - A new scene withdraws the old ranking at once. So a bin that's captured faster than it's scored has no ranking until the captures pause.
@@ -27,6 +30,7 @@ None.
 - A bin's id has 1 to 200 bytes and no slash, and a scene number is from 0 to 2^53 − 1. Others get 404, except that `.`, `..`, an encoded slash, a control character, invalid UTF-8 or a `;` that isn't encoded gets 400. A scene's sides are 1 to 4,096 pixels, and its margin is at most 4,096.
 - In an upload's query, capitals make a different name. If it has several unknown names, the 400 gives the first, ahead of any missing or bad value. The other routes ignore their queries.
 - `floor_mm=` with no value gets 400, and isn't taken as no floor.
+- `fill_holes` has to be spelled exactly `0` or `1`, so `01` and `+1` get 400. `fill_holes=1` makes another scene even if there's no pixel to fill.
 - One token of under 16 bytes stops the server from starting, in either of the forms that `CELL_TOKENS` may have. The error doesn't name the cell, since a name and a token may have been swapped.
 - A cup lies on a surface if all of its pixels do, even where they're only joined by a way round that's outside the cup.
 - A margin that leaves no room for the cup gives an empty ranking, and not an error. Candidates that score 0 are listed if there's room.
