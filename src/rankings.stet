@@ -49,7 +49,7 @@ pub fn rank(scene: Scene) -> Ranking {
   claim result.scene_number == scene.number
   claim every point in result.candidates { is_candidate(scene, point) }
   claim every point in result.candidates {
-    scene.has_depth(point.row, point.column)
+    scene.is_measured(point.row, point.column)
       and scene.layout.is_clear_of(scene.layout.margin, point.row, point.column)
       and 0 <= point.score <= 1000
   }

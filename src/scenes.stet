@@ -64,7 +64,7 @@ const infinity_bits = 0x7c00  // The patterns above it are NaNs or have a minus 
 // infinity or a NaN.
 pub inline fn Scene.depth_at(self, row: Int, column: Int) -> Micrometers? {
   require 0 <= row < @layout.height, 0 <= column < @layout.width
-  claim (result is not none) == @has_depth(row, column)
+  claim (result is not none) == @is_measured(row, column)
 
   bits = @depths.load_le16(2 * (row * @layout.width + column))
   if bits == 0 or bits >= infinity_bits { return none }
@@ -85,7 +85,7 @@ pub fn Layout.clearance(self, row: Int, column: Int) -> Int {
 }
 
 // The 16-bit floats above zero and below infinity are the patterns from 0x0001 to 0x7bff.
-pub spec fn Scene.has_depth(self, row: Int, column: Int) -> Bool {
+pub spec fn Scene.is_measured(self, row: Int, column: Int) -> Bool {
   at = 2 * (row * @layout.width + column)
   0 <= at < @depths.size - 1 and 0x0001 <= Int(@depths[at]) + 256 * Int(@depths[at + 1]) <= 0x7bff
 }

@@ -14,7 +14,7 @@ const directions = [(-1, -1), (-1, 0), (-1, 1), (0, -1), (0, 1), (1, -1), (1, 0)
 
 pub spec fn can_hold_cup(scene: Scene, row: Int, column: Int) -> Bool {
   scene.layout.is_clear_of(scene.layout.margin + scene.layout.cup_radius, row, column)
-    and scene.has_depth(row, column)
+    and scene.is_measured(row, column)
 }
 
 // Returns none if the point has no depth, or a cup there would reach into the margin.
