@@ -2,7 +2,8 @@ import random
 import tasks
 import ./plain
 import ./samples {
-  Block, big, bin_with, bin_with_81_boxes, cluttered_bin, maze, scene_of, small, usual,
+  Block, big, bin_with, bin_with_81_boxes, cluttered_bin, filling, hole, maze, scene_of, small,
+  usual, with_dropped_pixels,
 }
 
 // The items as (row, column, depth_um, score, area), and the rest as (floor, missing, other).
@@ -91,4 +92,46 @@ test "of many items that tie, those that are listed are the first by their picks
   })
 
   expect found_in(scene).0.size == 64 and found_in(scene) == plain.contents(scene, 990)
+}
+
+test "a filled pixel counts toward its item, but is never its pick" {
+  expect found_in(bin_with([big, hole(16, 20)], filling))
+    == ([(12, 20, 875_000, 887, 425)], (2215, 0, 0))
+
+  // This box has room for just one cup.
+  box: Block = (8, 16, 8, 16, 0.875)
+  expect found_in(bin_with([box, hole(12, 13)], filling)).0.map(it => (it.0, it.1)) == [(12, 12)]
+  expect found_in(bin_with([box, hole(12, 12)], filling)) == ([], (2559, 0, 81))
+}
+
+test "a filled pixel is floor or not by its own depth, whatever its sides are" {
+  (raised, rest) = each((0.98974609375, (2639, 0, 1)), (0.98828125, (2638, 0, 2)))
+  blocks: List<Block> = [(0, 47, 0, 63, 0.990234375), (9, 9, 10, 10, raised), hole(10, 10)]
+  expect found_in(bin_with(blocks, filling)) == ([], rest)
+}
+
+test "a scene with its holes filled has the items that README.md describes" (seed: Int) {
+  set_time_limit(120s)
+  var rng = random.new(seed)
+  winding = maze(edit rng)
+  floor_mm = [100, 495, 1000, 100_000][rng.below(4)]
+  for whole in [winding, cluttered_bin(Layout { ..winding.layout, floor_mm }, edit rng)] {
+    scene = with_dropped_pixels(whole, edit rng)
+    expect found_in(scene) == plain.contents(scene, try scene.layout.floor_mm)
+  }
+}
+
+// This is the scene that filling was asked for.
+test "with 1% of the pixels dropped, filling lets a large cup pick each of six boxes" {
+  set_time_limit(120s)
+  var rng = random.new(1)
+  layout = Layout { ..usual, width: 640, height: 480, cup_radius: each(10, 15) }
+  scene = scene_of(layout, (row, column) => {
+    if rng.below(100) == 0 { return 0.0 }
+    if 70 <= row % 240 < 170 and 50 <= column % 210 < 170 { 0.875 } else { 1.0 }
+  })
+
+  filled = Scene.from_upload(1, Layout { ..layout, fill_holes: true }, scene.depths)
+    else panic("each pixel has a depth")
+  expect found_in(scene).0.size < 6 and found_in(filled).0.size == 6
 }

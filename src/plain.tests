@@ -1,5 +1,5 @@
-// Slow code that follows README.md's "Scores" and "Items" word for word, for the tests to compare
-// with. It mustn't use any of the real code.
+// Slow code that follows README.md's "Scores", "Items" and "Filling holes" word for word, for the
+// tests to compare with. It mustn't use any of the real code.
 import ./scenes { Scene }
 
 fn is_inside(scene: Scene, border: Int, row: Int, column: Int) -> Bool {
@@ -7,13 +7,28 @@ fn is_inside(scene: Scene, border: Int, row: Int, column: Int) -> Bool {
 }
 
 // An IEEE 754 half has a sign, 5 bits of exponent and 10 of fraction.
-fn micrometers(scene: Scene, row: Int, column: Int) -> Int? {
+pub fn measured(scene: Scene, row: Int, column: Int) -> Int? {
   at = 2 * (row * scene.layout.width + column)
   bits = Int(scene.depths[at]) + 256 * Int(scene.depths[at + 1])
   (is_negative, exponent, fraction) = (bits >= 32_768, bits / 1024 % 32, bits % 1024)
   if is_negative or bits == 0 or exponent == 31 { return none }
   steps = if exponent == 0 { fraction } else { (1024 + fraction) << (exponent - 1) }
   (steps * 1_000_000) >> 24
+}
+
+// The pixel's depth in the upload, or its filled depth.
+pub fn micrometers(scene: Scene, row: Int, column: Int) -> Int? {
+  uploaded = measured(scene, row, column)
+  if uploaded is not none or not scene.layout.fill_holes { return uploaded }
+
+  var sides = List<Int>()
+  for (r, c) in [(row - 1, column), (row + 1, column), (row, column - 1), (row, column + 1)] {
+    if not is_inside(scene, scene.layout.margin, r, c) { return none }
+    sides.push(try measured(scene, r, c))
+  }
+
+  sides.sort()
+  if sides[3] < sides[0] + 5000 { sides.sum().floor_div(4) } else { none }
 }
 
 fn flatness(scene: Scene, row: Int, column: Int, depth: Int) -> Int {
@@ -58,7 +73,7 @@ fn height(scene: Scene, row: Int, column: Int, depth: Int) -> Int {
 pub fn parts(scene: Scene, row: Int, column: Int) -> (Int, Int, Int)? {
   border = scene.layout.margin + scene.layout.cup_radius
   if not is_inside(scene, border, row, column) { return none }
-  depth = try micrometers(scene, row, column)
+  depth = try measured(scene, row, column)
   (
     flatness(scene, row, column, depth),
     clearance(scene, row, column),

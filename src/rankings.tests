@@ -1,7 +1,10 @@
 import random
 import tasks
 import ./plain
-import ./samples { cluttered_bin, empty_bin, scene_of, tiny }
+import ./samples {
+  big, bin_with, cluttered_bin, empty_bin, filling, hole, missing_depths, scene_of, tiny,
+  with_dropped_pixels,
+}
 import ./scenes { Layout }
 
 fn places(ranking: Ranking) -> List<(Int, Int, Int)> {
@@ -52,9 +55,6 @@ test "a scene with no depths, or no room inside its margin, has an empty ranking
   expect rank(scene_of(Layout { ..tiny, width: 1, height: 1 }, (_, _) => 1.0)).candidates == []
 }
 
-// Half floats: zero, minus zero, minus one, infinity and a NaN.
-const missing_depths: [u16; 5] = [0x0000, 0x8000, 0xbc00, 0x7c00, 0x7e00]
-
 // The smallest and the largest half float, and some from 1 m that are a few millimeters apart.
 const present_depths: [u16; 6] = [0x0001, 0x7bff, 0x3c00, 0x3c01, 0x3c03, 0x3c08]
 
@@ -83,6 +83,23 @@ test "a cluttered bin of any shape gets the ranking that README.md describes" (s
   (width, height) = (1 + rng.below(24 * radius), 1 + rng.below(24 * radius))
   scene =
     cluttered_bin(Layout { width, height, margin: rng.below(8), cup_radius: radius }, edit rng)
+  expect places(rank(scene)) == plain.ranking(scene)
+}
+
+test "a cup may cover a filled pixel, but no candidate lies on one" {
+  whole = places(rank(bin_with([big], filling)))
+  expect whole.has((16, 20, 862))
+  expect places(rank(bin_with([big, hole(15, 19)], filling))) == whole
+  expect places(rank(bin_with([big, hole(16, 20)], filling)))
+    == whole.filter(((row, column, _)) => (row, column) != (16, 20))
+}
+
+test "a bin with its holes filled gets the ranking that README.md describes" (seed: Int) {
+  var rng = random.new(seed)
+  radius = 2 + rng.below(3)
+  (width, height) = (1 + rng.below(20 * radius), 1 + rng.below(20 * radius))
+  layout = Layout { width, height, margin: rng.below(5), cup_radius: radius }
+  scene = with_dropped_pixels(cluttered_bin(layout, edit rng), edit rng)
   expect places(rank(scene)) == plain.ranking(scene)
 }
 
@@ -117,4 +134,17 @@ test "a floor takes at most half a byte more for each pixel, whatever is on it" 
 
   limits = tasks.Limits { memory: (128 << 10) + width * height / 2 }
   expect tasks.isolated(limits, () => rank(scene).contents is not none)
+}
+
+test "filling holes takes no more memory, even if half of the pixels are filled" {
+  set_time_limit(120s)
+  (width, height, floor_mm) = (4096, 130, each(none, some(990)))
+  layout = Layout { width, height, margin: 0, cup_radius: 2, floor_mm, fill_holes: true }
+  scene = scene_of(layout, (row, column) => if (row + column) % 2 == 0 { 0.875 } else { 0.0 })
+
+  limits = tasks.Limits {
+    memory: (128 << 10) + if floor_mm is none { 0 } else { width * height / 2 },
+  }
+
+  expect tasks.isolated(limits, () => rank(scene).candidates[0].score) == 500
 }

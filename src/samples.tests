@@ -73,13 +73,35 @@ pub fn maze(edit rng: random.Rng) -> Scene {
   })
 }
 
+// Half floats: zero, minus zero, minus one, infinity and a NaN.
+pub const missing_depths: [u16; 5] = [0x0000, 0x8000, 0xbc00, 0x7c00, 0x7e00]
+
+// The scene with `fill_holes`, and from 1% to a third of its pixels dropped.
+pub fn with_dropped_pixels(scene: Scene, edit rng: random.Rng) -> Scene {
+  one_in = [3, 10, 30, 100][rng.below(4)]
+  var depths = List<u8>()
+  for depth in scene.depths.chunks(2) {
+    if rng.below(one_in) == 0 {
+      depths.put_le16(missing_depths[rng.below(5)])
+    } else {
+      depths.extend(depth)
+    }
+  }
+
+  Scene.from_upload(scene.number, Layout { ..scene.layout, fill_holes: true }, depths)
+    else panic("each pixel has a depth")
+}
+
 pub const usual = Layout { width: 64, height: 48, margin: 2, cup_radius: 4, floor_mm: 990 }
+pub const filling = Layout { ..usual, fill_holes: true }
 
 // Its first and last rows, its first and last columns, and its depth in meters.
 pub type Block = (Int, Int, Int, Int, F64)
 
 pub const big: Block = (8, 24, 8, 32, 0.875)
 pub const small: Block = (28, 40, 40, 56, 0.9375)
+
+pub fn hole(row: Int, column: Int) -> Block { (row, row, column, column, 0.0) }
 
 // A floor at 1 m. Where blocks overlap, the later one shows.
 pub fn bin_with(blocks: [Block], layout: Layout = usual, number: SceneNumber = 1) -> Scene {

@@ -21,6 +21,7 @@ pub data Layout {
   margin: Margin,
   cup_radius: CupRadius,
   floor_mm: FloorMillimeters? = none,
+  fill_holes: Bool = false,  // Whether a lone missing pixel gets its depth from those beside it.
 }
 
 // A hash of a scene's layout and depths. It tells a retry from another capture with the same
@@ -46,10 +47,11 @@ pub fn Scene.from_upload(number: SceneNumber, layout: Layout, depths: [u8]) -> S
 
   if depths.size != 2 * layout.width * layout.height { return none }
 
-  // A scene with no floor has to keep the digest that earlier releases saved for it.
+  // An option that isn't used adds nothing, so scenes keep the digests that earlier releases saved.
   var hash = sha256.Sha256.new()
   hash.add("{layout.width} {layout.height} {layout.margin} {layout.cup_radius}")
   if layout.floor_mm is some(floor_mm) { hash.add(" {floor_mm}") }
+  if layout.fill_holes { hash.add(" fill_holes") }
   hash.add("\n")
   hash.add(depths)
   Scene { number, layout, depths, digest: hash.digest() }
@@ -60,9 +62,36 @@ pub type Micrometers = Int where 0 <= it <= 65_504_000_000
 
 const infinity_bits = 0x7c00  // The patterns above it are NaNs or have a minus sign.
 
+const filling_spread = 5000  // In micrometers. A hole stays if its sides differ by this much.
+
+// The depth that scores, surfaces and counts go by: the camera's, or else a filled one. A scene is
+// accepted if there's room to store it, so holes are filled as they're read, and not in a copy.
+pub inline fn Scene.depth_at(self, row: Int, column: Int) -> Micrometers? {
+  require 0 <= row < @layout.height, 0 <= column < @layout.width
+
+  if @measured_depth(row, column) is some(depth) { return depth }
+  if @layout.fill_holes { @depth_from_sides(row, column) } else { none }
+}
+
+// The mean of the four pixels that share a side with this one. Returns none unless they're all
+// clear of the margin, measured and about level.
+fn Scene.depth_from_sides(self, row: Int, column: Int) -> Micrometers? {
+  require 0 <= row < @layout.height, 0 <= column < @layout.width
+
+  if @layout.clearance(row, column) < 1 { return none }
+  left = try @measured_depth(row, column - 1)
+  right = try @measured_depth(row, column + 1)
+  above = try @measured_depth(row - 1, column)
+  below = try @measured_depth(row + 1, column)
+
+  nearest = min(min(left, right), min(above, below))
+  farthest = max(max(left, right), max(above, below))
+  if farthest - nearest < filling_spread { (left + right + above + below) / 4 } else { none }
+}
+
 // Returns none if the depth is missing, which cameras report as zero, a negative number, an
 // infinity or a NaN.
-pub inline fn Scene.depth_at(self, row: Int, column: Int) -> Micrometers? {
+pub inline fn Scene.measured_depth(self, row: Int, column: Int) -> Micrometers? {
   require 0 <= row < @layout.height, 0 <= column < @layout.width
   claim (result is not none) == @is_measured(row, column)
 

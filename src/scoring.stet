@@ -17,7 +17,8 @@ pub spec fn can_hold_cup(scene: Scene, row: Int, column: Int) -> Bool {
     and scene.is_measured(row, column)
 }
 
-// Returns none if the point has no depth, or a cup there would reach into the margin.
+// Returns none if the camera gave no depth for the point, or a cup there would reach into the
+// margin. So a cup may cover filled pixels, but is never centered on one.
 pub fn score_at(scene: Scene, row: Int, column: Int) -> Score? {
   require -scenes.max_side <= row <= scenes.max_side, -scenes.max_side <= column <= scenes.max_side
   claim (result is not none) == can_hold_cup(scene, row, column)
@@ -39,7 +40,7 @@ pub fn score_at(scene: Scene, row: Int, column: Int) -> Score? {
   }
 
   if scene.layout.clearance(row, column) < scene.layout.cup_radius { return none }
-  depth = try scene.depth_at(row, column)
+  depth = try scene.measured_depth(row, column)
   combine(
     flatness: flatness(scene, row, column, depth),
     clearance: wall_clearance(scene.layout, row, column),
