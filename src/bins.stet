@@ -20,12 +20,16 @@ pub fn add_routes(edit router: http.Router<Text>) {
   router.stream("GET /bins/:bin/events", watch_ranking)
 }
 
+// It's text, since an Int would also take spellings such as `01`.
+type Switch = Text where it == "0" or it == "1", "must be 0 or 1"
+
 data Declared {
   width: Side,
   height: Side,
   margin: Margin,
   cup_radius: CupRadius = 4,
   floor_mm: FloorMillimeters?,
+  fill_holes: Switch = "0",
 }
 
 Declared is http.Query { null_is_none = false }  // So an empty `floor_mm=` gets 400.
@@ -35,13 +39,13 @@ Declared is http.Query { null_is_none = false }  // So an empty `floor_mm=` gets
 fn declared_layout(request: Request, declared: http.Later<Declared>) -> Layout {
   (_, query) = request.target().cut('?')
   for param in url.parse_query(query else "") {
-    if param.name is not "width" | "height" | "margin" | "cup_radius" | "floor_mm" {
+    if param.name is not "width" | "height" | "margin" | "cup_radius" | "floor_mm" | "fill_holes" {
       fail error.with_field(error.bad_request("an upload has no such parameter"), param.name)
     }
   }
 
-  Declared { width, height, margin, cup_radius, floor_mm } = declared.read()
-  Layout { width, height, margin, cup_radius, floor_mm }
+  Declared { width, height, margin, cup_radius, floor_mm, fill_holes } = declared.read()
+  Layout { width, height, margin, cup_radius, floor_mm, fill_holes: fill_holes == "1" }
 }
 
 data Uploaded is Json { bin: Text, scene: SceneNumber }

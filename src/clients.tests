@@ -10,9 +10,10 @@ pub fn cell(name: Str) -> TestClient {
 }
 
 pub fn upload(client: TestClient, bin: Str, scene: Scene) -> Reply {
-  Layout { width, height, margin, cup_radius, floor_mm, .. } = scene.layout
+  Layout { width, height, margin, cup_radius, floor_mm, fill_holes } = scene.layout
   var query = "width={width}&height={height}&margin={margin}&cup_radius={cup_radius}"
   if floor_mm is some(millimeters) { query.add("&floor_mm={millimeters}") }
+  if fill_holes { query.add("&fill_holes=1") }
   client.call_with_bytes("PUT", "/bins/{bin}/scenes/{scene.number}?{query}", scene.depths)
 }
 

@@ -52,6 +52,7 @@ test "a number can't be used again with another layout" {
       Layout { ..layout, margin: 12, cup_radius: 2 },  // The digits are the same as the first's.
       Layout { ..layout, floor_mm: 990 },
       Layout { ..layout, cup_radius: 2, floor_mm: 2 },  // So are these.
+      Layout { ..layout, fill_holes: true },
     ]
 
     expect upload(cell("north"), "a", first).status() == 202
@@ -188,13 +189,15 @@ test "a misspelled cup radius gets 400, and isn't taken as 4" {
   })
 }
 
-// The other name is any text, or a slip of one letter. It comes beside the five, or in place of
+// The other name is any text, or a slip of one letter. It comes beside the six, or in place of
 // one.
 test "an upload with any other name in its query gets 400, which names it" (text: Text, seed: Int) {
   var rng = random.new(seed)
-  var pairs: List<Text> = ["width=5", "height=5", "margin=0", "cup_radius=2", "floor_mm=990"]
-  names = ["width", "height", "margin", "cup_radius", "floor_mm"]
-  at = rng.below(5)
+  var pairs: List<Text> = [
+    "width=5", "height=5", "margin=0", "cup_radius=2", "floor_mm=990", "fill_holes=1",
+  ]
+  names = ["width", "height", "margin", "cup_radius", "floor_mm", "fill_holes"]
+  at = rng.below(6)
   (right, letter) = (names[at], rng.below(names[at].size))
   (before, after) = (right[..letter], right[letter + 1..])
   name: Text = match rng.below(3) {
