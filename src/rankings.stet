@@ -43,7 +43,7 @@ spec fn is_candidate(scene: Scene, point: Candidate) -> Bool {
 
 pub fn rank(scene: Scene) -> Ranking {
   // No scene can make its job fail over and over, or keep a worker for good.
-  claim never panics except [scenes.to_micrometers]
+  claim never panics
   claim terminates
 
   claim result.scene_number == scene.number

@@ -1,5 +1,6 @@
 // A depth scene, as a cell captured it.
 import half { F16 }
+import hint
 import sha256
 import server/store
 
@@ -78,6 +79,7 @@ pub inline fn Scene.depth_at(self, row: Int, column: Int) -> Micrometers? {
 fn Scene.depth_from_sides(self, row: Int, column: Int) -> Micrometers? {
   require 0 <= row < @layout.height, 0 <= column < @layout.width
 
+  hint.no_inline()  // It would crowd the loops that read every depth.
   if @layout.clearance(row, column) < 1 { return none }
   left = try @measured_depth(row, column - 1)
   right = try @measured_depth(row, column + 1)
@@ -97,13 +99,13 @@ pub inline fn Scene.measured_depth(self, row: Int, column: Int) -> Micrometers? 
 
   bits = @depths.load_le16(2 * (row * @layout.width + column))
   if bits == 0 or bits >= infinity_bits { return none }
-  to_micrometers(bits)
+  micrometers_by_bits[Int(bits)]
 }
 
-// It isn't proved that this can't panic, but scenes.tests tries every depth.
-pub inline fn to_micrometers(bits: u16) -> Micrometers {
-  proved require 0 < bits < infinity_bits
+// Looking a depth up is faster than converting it. scenes.tests checks every entry.
+const micrometers_by_bits = List.filled_by(infinity_bits, bits => to_micrometers(u16(bits)))
 
+fn to_micrometers(bits: u16) -> Micrometers {
   micrometers = F64(F16.from_bits(bits).to_f32()) * 1e6
   micrometers.to_int(low: 0, high: 65_504_000_000) else panic("a finite depth is in range")
 }

@@ -111,6 +111,25 @@ fn height_above_neighbors(scene: Scene, row: Int, column: Int, depth: Micrometer
   require 0 <= row < scene.layout.height, 0 <= column < scene.layout.width
   claim result == stated.height(scene, row, column, depth)
 
+  // A loop that may fill a hole isn't unrolled, so a scene without `fill_holes` has its own copy.
+  if scene.layout.fill_holes {
+    height_given(true, scene, row, column, depth)
+  } else {
+    height_given(false, scene, row, column, depth)
+  }
+}
+
+inline fn height_given(
+  fill_holes: Bool,
+  scene: Scene,
+  row: Int,
+  column: Int,
+  depth: Micrometers,
+) -> Score {
+  require 0 <= row < scene.layout.height, 0 <= column < scene.layout.width
+  proved require fill_holes == scene.layout.fill_holes
+  claim result == stated.height(scene, row, column, depth)
+
   var total = 0, count = 0
   for ring, distance in neighbor_distances {
     invariant total
@@ -133,7 +152,13 @@ fn height_above_neighbors(scene: Scene, row: Int, column: Int, depth: Micrometer
 
       (other_row, other_column) = (row + down * reach, column + right * reach)
       if scene.layout.clearance(other_row, other_column) < 0 { continue }
-      other = scene.depth_at(other_row, other_column) else continue
+      found = if fill_holes {
+        scene.depth_at(other_row, other_column)
+      } else {
+        scene.measured_depth(other_row, other_column)
+      }
+
+      other = found else continue
       total += other - depth  // What's lower in the bin is farther from the camera.
       count += 1
     }
