@@ -82,6 +82,7 @@ pub fn find(scene: Scene, floor_mm: FloorMillimeters) -> Contents {
     }
   }
 
+  prove items.size <= 64 and every item in items { 0 < item.area <= pixels.max_pixels }
   Contents { items, rest: count_rest(scene, floor_mm, items.sum(item => item.area)) }
 }
 

@@ -3,6 +3,7 @@ import half { F16 }
 import hint
 import sha256
 import server/store
+import ./stated
 
 pub const max_side = 4096
 pub const max_bytes = 16 << 20
@@ -69,6 +70,22 @@ const filling_spread = 5000  // In micrometers. A hole stays if its sides differ
 // accepted if there's room to store it, so holes are filled as they're read, and not in a copy.
 pub inline fn Scene.depth_at(self, row: Int, column: Int) -> Micrometers? {
   require 0 <= row < @layout.height, 0 <= column < @layout.width
+  claim if @is_measured(row, column) or not @layout.fill_holes {
+    result == @measured_depth(row, column)
+  }
+
+  claim if @layout.fill_holes and not @is_measured(row, column) {
+    result == stated.filled_depth(self, row, column)
+  }
+
+  // Filling never bridges a step, or makes up a depth that's unlike those around it.
+  claim if result is some(depth) and not @is_measured(row, column) {
+    every (r, c) in [(row - 1, column), (row + 1, column), (row, column - 1), (row, column + 1)] {
+      @layout.is_clear_of(@layout.margin, r, c)
+        and @measured_depth(r, c) is some(side)
+        and (side - depth).abs() < 5000
+    }
+  }
 
   if @measured_depth(row, column) is some(depth) { return depth }
   if @layout.fill_holes { @depth_from_sides(row, column) } else { none }
@@ -78,6 +95,7 @@ pub inline fn Scene.depth_at(self, row: Int, column: Int) -> Micrometers? {
 // clear of the margin, measured and about level.
 fn Scene.depth_from_sides(self, row: Int, column: Int) -> Micrometers? {
   require 0 <= row < @layout.height, 0 <= column < @layout.width
+  claim result == stated.filled_depth(self, row, column)
 
   hint.no_inline()  // It would crowd the loops that read every depth.
   if @layout.clearance(row, column) < 1 { return none }

@@ -39,6 +39,17 @@ pub fn score_at(scene: Scene, row: Int, column: Int) -> Score? {
     }
   }
 
+  // It may only cover a pixel that the camera dropped if the cell asked for that, and it's filled.
+  claim if result is some(score) and score > 0 {
+    radius = scene.layout.cup_radius
+    every r in row - radius..=row + radius {
+      every c in column - radius..=column + radius {
+        scene.is_measured(r, c)
+          or scene.layout.fill_holes and stated.filled_depth(scene, r, c) is not none
+      }
+    }
+  }
+
   if scene.layout.clearance(row, column) < scene.layout.cup_radius { return none }
   depth = try scene.measured_depth(row, column)
   combine(

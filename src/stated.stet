@@ -1,7 +1,29 @@
-// Scores and surfaces as README.md states them, for the claims about them. None of this is built,
-// and it shares no constant or helper with the code, apart from reading a depth.
+// Filling, scores and surfaces as README.md states them, for the claims about them. None of this is
+// built, and it shares no constant or helper with the code, apart from reading a depth.
 import ./pixels { Pixel }
 import ./scenes { Layout, Scene }
+
+// The camera's depth for a pixel, if it's clear of the margin.
+spec fn side_depth(scene: Scene, row: Int, column: Int) -> Int? {
+  if not scene.layout.is_clear_of(scene.layout.margin, row, column) { return none }
+  scene.measured_depth(row, column)
+}
+
+// What a missing pixel gets in a scene that has `fill_holes`.
+pub spec fn filled_depth(scene: Scene, row: Int, column: Int) -> Int? {
+  sides = [
+    try side_depth(scene, row - 1, column),
+    try side_depth(scene, row + 1, column),
+    try side_depth(scene, row, column - 1),
+    try side_depth(scene, row, column + 1),
+  ]
+
+  is_level = every one in sides {
+    every other in sides { one - other < 5000 }
+  }
+
+  if is_level { sides.sum(depth => depth) / 4 } else { none }
+}
 
 // What flatness would be if this were the worst pixel under the cup.
 pub spec fn flatness_beside(scene: Scene, row: Int, column: Int, depth: Int) -> Int {
