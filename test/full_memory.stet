@@ -143,6 +143,7 @@ fn send_uploads_that_change_nothing(api: web.Client, stranger: web.Client, bin: 
     "/bins/{bin}/scenes/7?width=4096&height=2047&margin=0",
     "/bins/{bin}/scenes/7?width=4096&height=2048",
     "/bins/{bin}/scenes/7?width=4096&height=2048&margin=0&cupradius=10",
+    "/bins/{bin}/scenes/7?width=4096&height=2048&margin=0&fill_holes=2",
     "/bins/{bin}/scenes/9007199254740992?width=4096&height=2048&margin=0",
     "/bins/new/scenes/7?width=4096&height=2048&margin=0",
   ]

@@ -74,14 +74,23 @@ fn expect_item_first(api: web.Client, number: Int, item_column: Int) {
 }
 
 // Uploads the largest scene with a floor and the smallest cup, and waits for its items.
-fn contents_of(api: web.Client, bin: Int, meters: fn(Int, Int) -> F64) -> Contents {
+fn contents_of(
+  api: web.Client,
+  bin: Int,
+  meters: fn(Int, Int) -> F64,
+  fill_holes: Bool = false,
+) -> Contents {
   var depths = List<u8>()
   for row in 0..height {
     for column in 0..width { depths.put_le16(F16.from_f64(meters(row, column)).bits()) }
   }
 
-  path: Url =
+  path: Url = if fill_holes {
+    "/bins/{bin}/scenes/1?width=4096&height=2048&margin=0&cup_radius=2&floor_mm=990&fill_holes=1"
+  } else {
     "/bins/{bin}/scenes/1?width={width}&height={height}&margin=0&cup_radius=2&floor_mm=990"
+  }
+
   request = web.Request { method: "PUT", body: :bytes("application/octet-stream", depths) }
   if api.send(path, request).status() != 202 { panic("not accepted") }
 
@@ -124,6 +133,21 @@ fn expect_items_of_hard_scenes(api: web.Client) {
   }
 }
 
+// Every other pixel is missing. Those along the edges stay so, which cuts two corners off.
+fn expect_most_holes_filled(api: web.Client) {
+  filled = contents_of(
+    api,
+    3,
+    (row, column) => if (row + column) % 2 == 0 { 0.5 } else { 0.0 },
+    fill_holes: true,
+  )
+  missing = width + height - 2
+  if filled.items != [Item { row: 1022, column: 2046, area: width * height - missing - 2 }]
+      or filled.rest != Rest { floor: 0, missing, other: 2 } {
+    panic("the scene with holes gave {filled}")
+  }
+}
+
 fn main() {
   url = settings.url("URL") else panic("URL isn't set")
   api = web.Client { site: web.site(url), auth: web.bearer_from_secret(token, url) }
@@ -151,5 +175,6 @@ fn main() {
   expect_item_first(api, 4, 1024)
 
   expect_items_of_hard_scenes(api)
+  expect_most_holes_filled(api)
   _ = exec.stop(server, :term, 30s)
 }
