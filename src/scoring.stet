@@ -52,8 +52,10 @@ pub fn score_at(scene: Scene, row: Int, column: Int) -> Score? {
 
   if scene.layout.clearance(row, column) < scene.layout.cup_radius { return none }
   depth = try scene.measured_depth(row, column)
+  flat = flatness(scene, row, column, depth)
+  if flat == 0 { return 0 }  // This saves reading the neighbors.
   combine(
-    flatness: flatness(scene, row, column, depth),
+    flatness: flat,
     clearance: wall_clearance(scene.layout, row, column),
     height: height_above_neighbors(scene, row, column, depth),
   )
@@ -122,25 +124,6 @@ fn height_above_neighbors(scene: Scene, row: Int, column: Int, depth: Micrometer
   require 0 <= row < scene.layout.height, 0 <= column < scene.layout.width
   claim result == stated.height(scene, row, column, depth)
 
-  // A loop that may fill a hole isn't unrolled, so a scene without `fill_holes` has its own copy.
-  if scene.layout.fill_holes {
-    height_given(true, scene, row, column, depth)
-  } else {
-    height_given(false, scene, row, column, depth)
-  }
-}
-
-inline fn height_given(
-  fill_holes: Bool,
-  scene: Scene,
-  row: Int,
-  column: Int,
-  depth: Micrometers,
-) -> Score {
-  require 0 <= row < scene.layout.height, 0 <= column < scene.layout.width
-  proved require fill_holes == scene.layout.fill_holes
-  claim result == stated.height(scene, row, column, depth)
-
   var total = 0, count = 0
   for ring, distance in neighbor_distances {
     invariant total
@@ -163,13 +146,7 @@ inline fn height_given(
 
       (other_row, other_column) = (row + down * reach, column + right * reach)
       if scene.layout.clearance(other_row, other_column) < 0 { continue }
-      found = if fill_holes {
-        scene.depth_at(other_row, other_column)
-      } else {
-        scene.measured_depth(other_row, other_column)
-      }
-
-      other = found else continue
+      other = scene.depth_at(other_row, other_column) else continue
       total += other - depth  // What's lower in the bin is farther from the camera.
       count += 1
     }
