@@ -16,7 +16,7 @@
 10. A pick's whole cup lies on its own item, never on the floor or across two surfaces, and no item is listed twice.
 11. The listed items' areas and the three counts in `rest` add up to exactly the number of pixels clear of the margin.
 12. A bin's items always come from the same scene as its ranking: the highest number received.
-13. Without `fill_holes=1`, no pixel is filled, and the option costs a scene no time.
+13. Without `fill_holes=1`, no pixel is filled, and a scene is scored no slower for the option being there.
 14. Filling never changes a depth that the camera measured.
 15. A missing pixel that isn't filled makes every cup over it score 0.
 
@@ -37,7 +37,7 @@
 - A cell that has 32 scenes waiting may still replace one of its own.
 - A scene that's replaced before its turn is never scored. A cell's turn goes to its scene that has been in line longest.
 - A job that hasn't stored its ranking about 10 seconds after it started is taken to have failed, and goes to the back of its cell's line. If it was only slow, the scene is scored twice, which changes no answer. The largest scene takes under a second, or up to about three with a floor, so that needs `WORKERS` to be several times the number of cores.
-- A job that has started isn't interrupted, so a cell may wait for other cells' running jobs. If there are more busy cells than workers, it also waits for a round of turns, which has one job for each busy cell. Turns count jobs, and not the time that they take, so a cell with the largest scenes gets about 25 times the scoring time of one at 640 × 480, and a floor makes a job two to eight times as long.
+- A job that has started isn't interrupted, so a cell may wait for other cells' running jobs. If there are more busy cells than workers, it also waits for a round of turns, which has one job for each busy cell. Turns count jobs, and not the time that they take, so a cell with the largest scenes gets about 25 times the scoring time of one at 640 × 480, and a floor makes a job several times as long.
 - Changes that come close together may be reported by one event. A controller may listen to a bin that has had no scene yet, and each cell may have 100 streams open. Another gets 429.
 - Bins are never forgotten, and only the server's memory limits their number. A ranked one takes about 7 KB, and up to 3 KB more for its items. When memory or the disk is full, uploads get 507, and a waiting scene stays until there's room to save its ranking. A scene that uses up the memory as it's read or saved may get 500 or 503 instead.
 - Scenes of under about 3,000 pixels, or 4,500 if they have 64 items, are smaller than their rankings. So once bins have filled the memory, those that are waiting can stay unranked until the server is given more, despite rule 5.

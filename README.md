@@ -27,7 +27,7 @@ In another terminal, upload a 64 × 48 scene of a box on a bin's floor, fetch it
 
 ## Routes
 
-**`PUT /bins/BIN/scenes/NUMBER?width=W&height=H&margin=M&cup_radius=R&floor_mm=F`** uploads a scene. The body is W × H little-endian 16-bit floats, row by row, each a distance in meters from a camera above the bin. Zero, negative numbers, infinities and NaNs are missing depths. The margin is the border that holds the walls, and `cup_radius` is the suction cup's, from 2 to 64, or 4 if it's left out. Both are in pixels. `floor_mm` is optional, and is needed for Items, below. It's a whole number from 1 to 100,000, and changes nothing in the ranking.
+**`PUT /bins/BIN/scenes/NUMBER?width=W&height=H&margin=M&cup_radius=R&floor_mm=F&fill_holes=1`** uploads a scene. The body is W × H little-endian 16-bit floats, row by row, each a distance in meters from a camera above the bin. Zero, negative numbers, infinities and NaNs are missing depths. The margin is the border that holds the walls, and `cup_radius` is the suction cup's, from 2 to 64, or 4 if it's left out. Both are in pixels. `floor_mm` is optional, and is needed for Items, below. It's a whole number from 1 to 100,000, and changes nothing in the ranking. `fill_holes` is `0` or `1`, or `0` if it's left out. See Filling holes.
 
 | Status | Meaning |
 |-|-|
@@ -66,7 +66,7 @@ So after a 5xx, or no reply, the cell should send the scene again, and its contr
 
 ## Scores
 
-A point is tried if its row and column are multiples of R, it has a depth, and a cup there stays clear of the margin. The cup covers the pixels within R rows and columns of the point. The best 256 are kept, and ties go by row and then by column, even for the last place.
+A point is tried if its row and column are multiples of R, the camera measured its depth, and a cup there stays clear of the margin. The cup covers the pixels within R rows and columns of the point. The best 256 are kept, and ties go by row and then by column, even for the last place.
 
 Each depth is first rounded down to whole micrometers. A point then gets three parts, each a whole number that's held to the range 0 to 1000. ⌊ ⌋ rounds down.
 
@@ -98,6 +98,21 @@ Only pixels that are clear of the margin count, with their depths in whole micro
 
 With a floor, a 640 × 480 scene takes about 60 ms, and the largest takes one to three seconds.
 
+## Filling holes
+
+Depth cameras drop single pixels, and one under the cup makes a point score 0. With `fill_holes=1`, a missing pixel is **filled** if both of these are true of the four pixels that share a side with it:
+
+- Each is clear of the margin, and has a depth in the upload.
+- The largest of their depths is less than 5 mm more than the smallest.
+
+Its depth is then the mean of those four, in whole micrometers, rounded down. So two missing pixels side by side stay missing, and so does one at a box's rim.
+
+In Scores and Items, a filled pixel has a depth and isn't missing, so it counts as floor or as part of a surface. The one exception is that it's never tried as a point: a cup may cover filled pixels, but is always centered on a measured one.
+
+**Warning: a real pinhole in an item looks just like a dropped pixel.** It's filled too, so a cup may be sent there with a high score, and fail to seal. Leave the option off for items that are perforated, or may be punctured.
+
+The option works with or without `floor_mm`. It's part of the scene, as the margin is, so sending a scene again with the other value gets `number_reused`. A scene with many holes to fill takes longer, but the largest still takes under a second, or up to about three with a floor.
+
 ## What's proved, and what's tested
 
 **Proved about the stored data,** given that the store library works as it says:
@@ -113,8 +128,8 @@ These go by numbers and hashes. That a refusal is recorded before the cell is to
 **Proved about scoring,** for every scene:
 - A ranking has the number of the scene that was scored, and is sorted by score, highest first, then by row and by column.
 - It has at most 256 points, each one that's tried, and no place twice. A point that's tried is left out only if the list has 256 that come before it in that order.
-- No candidate lies on a missing depth or inside the margin, and every score is from 0 to 1000.
-- Each score follows the rule under Scores. One above 0 has no missing pixel under the cup, and none that's 10 mm or more above or below the point.
+- No candidate lies on a missing depth, even one that's filled, or inside the margin, and every score is from 0 to 1000.
+- Each score follows the rule under Scores. One above 0 has no missing pixel under the cup, unless it's filled, and none that's 10 mm or more above or below the point.
 - Scoring and finding items both end, and don't panic, unless memory runs out.
 
 **Proved about items,** for every scene:
@@ -126,7 +141,14 @@ These go by numbers and hashes. That a refusal is recorded before the cell is to
 
 That the best 64 items are all found, that each has the right score, area and pick, and that each count is right are only tested, against a slow version on drawn scenes.
 
-The proofs about scoring and items stop at turning a 16-bit float into micrometers. That it gives the right depth and doesn't panic is tested, on all 65,536 patterns.
+**Proved about filling holes,** for every scene:
+- Without `fill_holes=1`, no pixel is filled. With it, exactly those under Filling holes are, and they get the depths given there.
+- Filling never changes a depth that the camera measured, and a filled depth is less than 5 mm from each of the four beside it.
+- A missing pixel that isn't filled makes every cup over it score 0.
+
+The speed of scenes without the option was only measured by hand.
+
+The proofs about scoring, items and filling stop at turning a 16-bit float into micrometers. That it gives the right depth is tested, on all 65,536 patterns.
 
 **Proved about a worker's turn:** given the cell's waiting scenes, it starts the one that has been due longest, if any is due. A scene that it starts isn't due again for 10 seconds. Listing those scenes, keeping that record between turns and the order of the cells' turns are only tested.
 
@@ -137,12 +159,13 @@ The proofs about scoring and items stop at turning a 16-bit float into micromete
 - The built server, with its memory full, marks a bin as refused for scenes from 8 KB to 16 MiB, sent alone or four at once. A disk that fills as a scene is written does the same in a simulation.
 - An upload with an unknown name in its query gets 400, which names it.
 - The server doesn't start with a token of under 16 bytes, and then neither shows it nor writes to its data.
-- Data from before `floor_mm` opens, its scenes have no floor, and they can be sent again.
-- A number can't be reused with another pixel, margin, cup radius, floor or shape.
+- Data from before `floor_mm` or `fill_holes` opens, its scenes don't have those options, and they can be sent again.
+- `fill_holes` is read from the query and kept through a crash, and any value but `0` or `1` gets 400.
+- A number can't be reused with another pixel, margin, cup radius, floor, `fill_holes` or shape.
 - An accepted scene gets its ranking through crashes, power losses, a full disk and failed jobs. A failed job is tried again however busy its cell is.
 - Other cells' backlogs don't hold up a cell's scene for more than a round. That's tried with up to four cells, one to four workers, slow and quick scenes, and a cell that keeps replacing its scene.
 - Busy cells whose scenes take equally long get equal turns, however many scenes each sends.
 - Controllers are told of changes, and a cell is held to 100 streams.
 - A body over 16 MiB gets 413, and an upload gets 507 when the disk is full or bins have filled the memory.
-- Scoring takes at most 128 KB beyond the scene itself, and finding items at most half a byte more for each pixel. The built server ranks the largest scene, with or without a floor, even when there was only just room to accept it.
-- The built server finds the items of the largest scene when it's one winding surface, eight million specks or 230,000 boxes.
+- Scoring takes at most 128 KB beyond the scene itself, and finding items at most half a byte more for each pixel. Filling holes adds nothing to those limits. The built server ranks the largest scene, with or without a floor, even when there was only just room to accept it.
+- The built server finds the items of the largest scene when it's one winding surface, eight million specks, 230,000 boxes or four million holes to fill.
