@@ -1,6 +1,5 @@
 // A depth scene, as a cell captured it.
 import half { F16 }
-import hint
 import sha256
 import server/store
 import ./stated
@@ -97,7 +96,6 @@ fn Scene.depth_from_sides(self, row: Int, column: Int) -> Micrometers? {
   require 0 <= row < @layout.height, 0 <= column < @layout.width
   claim result == stated.filled_depth(self, row, column)
 
-  hint.no_inline()  // It would crowd the loops that read every depth.
   if @layout.clearance(row, column) < 1 { return none }
   left = try @measured_depth(row, column - 1)
   right = try @measured_depth(row, column + 1)

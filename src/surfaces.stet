@@ -43,8 +43,8 @@ pub spec fn is_traced_before(
 }
 
 // If a surface begins at `first`, returns it and adds it to `traced`. Call this for each of the
-// scene's pixels in order.
-pub fn trace_from(
+// scene's pixels in order. It's inline because nearly every call returns at once.
+pub inline fn trace_from(
   scene: Scene,
   floor_mm: FloorMillimeters,
   first: Pixel,
@@ -69,7 +69,7 @@ pub fn trace_from(
       }
   }
 
-  if traced.has(first) or surface_depth(scene, floor_mm, first) is none { return none }
+  if surface_depth(scene, floor_mm, first) is none or traced.has(first) { return none }
 
   var found = PixelSet(scene.layout.width, first), reached = PixelSet(scene.layout.width, first)
   var row_total = 0, column_total = 0
