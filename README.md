@@ -116,54 +116,64 @@ The option works with or without `floor_mm`. It's part of the scene, as the marg
 ## What's proved, and what's tested
 
 **Proved about the stored data,** given that the store library works as it says:
-- No route or job takes a bin back to a lower number, forgets a bin, marks an accepted scene as refused, stores a ranking with any scene number but the bin's highest, or takes a cell past 32 waiting scenes. These are also checked at each save.
-- A finished job's ranking is stored exactly when the bin is still waiting for that number.
-- A scene with a higher number, or with the bin's refused one, is accepted unless it would be its cell's 33rd, or can't be saved. One with a lower number is stale, and one with an accepted scene's number is a repeat exactly when its hash is the same.
-- Recording a refusal leaves a bin with just that number if it's the highest yet, and otherwise leaves the bin exactly as it was. It changes no other bin.
-- A reply holds the whole of the ranking that was read from the store, in its order, or no points if the scene is waiting or was refused, and its status says which.
-- A reply from the items route has the same scene number as the ranking's, and all of the items and counts that were stored with that ranking. Otherwise it has none, and its status says why.
+- A bin is never forgotten, and never goes back to a lower number. Its ranking always has the highest number that was saved for it.
+- An accepted scene is never marked as refused, and no cell has more than 32 scenes waiting.
+- A finished job's ranking is kept if the bin is still waiting for that number, and is thrown away otherwise.
+- A scene with a higher number, or with the bin's refused one, is accepted unless it would be its cell's 33rd. One with a lower number is stale. One with an accepted scene's number is a repeat exactly when the two have the same hash.
+- Recording a refusal leaves the bin with just that number if it's the highest yet, and otherwise changes nothing. It never changes another bin.
+- A reply from the ranking route has all of the stored points, in their order. It has none if the scene is waiting or was refused, and its status says which.
+- A reply from the items route has the ranking's scene number, and all of the items and counts that were stored with it. If there are none, its status says why.
 
-These go by numbers and hashes. That a refusal is recorded before the cell is told, that a job scores its own bin's scene, that different scenes have different hashes, that each waiting scene counts toward its own cell's 32, and that a route reads the bin that was asked for are only tested.
+The first two are also checked at each save.
+
+**It isn't proved that a change gets saved.** When memory or disk is short, an upload may be turned away, and a ranking may have to wait. That a refusal is recorded before the cell is told is only tested, and after a 5xx it sometimes isn't recorded at all (see REVIEWS.md). The bin then keeps its older points.
+
+The proofs also leave out an upload with the same `Idempotency-Key` header as one that its cell had accepted. It gets the first reply again if it's the same request, and 409 `key_reused` if it isn't, whatever its number.
+
+These are only tested too:
+- A job scores its own bin's scene, and a route reads the bin that was asked for.
+- Different scenes have different hashes.
+- Each waiting scene counts toward its own cell's 32.
 
 **Proved about scoring,** for every scene:
 - A ranking has the number of the scene that was scored, and is sorted by score, highest first, then by row and by column.
-- It has at most 256 points, each one that's tried, and no place twice. A point that's tried is left out only if the list has 256 that come before it in that order.
+- It holds the best 256 of the tried points in that order, or all of them if there are fewer. It has no other point, and none twice.
 - No candidate lies on a missing depth, even one that's filled, or inside the margin, and every score is from 0 to 1000.
-- Each score follows the rule under Scores. One above 0 has no missing pixel under the cup, unless it's filled, and none that's 10 mm or more above or below the point.
+- Each score follows the rule under Scores. If it's above 0, every pixel under the cup has a measured or filled depth that's less than 10 mm from the point's.
 - Scoring and finding items both end, and don't panic, unless memory runs out.
 
 **Proved about items,** for every scene:
-- A ranking holds the items of the very scene that was scored, by that scene's floor, or none if it has no floor.
+- The items come from the same scene as the ranking, and use that scene's floor. A scene without a floor has none.
 - Every pixel under a pick's cup is clear of the margin, has a depth, isn't floor, and is on the same surface as the pick. No two picks are on the same surface.
 - A pick is a tried point that scores above 0, and `depth_um` is the depth there.
 - At most 64 are listed, sorted by score, highest first, then by row and by column.
 - The listed areas and the three counts add up to the number of pixels that are clear of the margin. `other` is worked out as what's left, so this doesn't show that an area is right.
 
-That the best 64 items are all found, that each has the right score, area and pick, and that each count is right are only tested, against a slow version on drawn scenes.
+It isn't proved that the best 64 items are all found, that each has the right score, area and pick, or that each count is right. Those are tested against a slow version, on random scenes.
 
 **Proved about filling holes,** for every scene:
-- Without `fill_holes=1`, no pixel is filled. With it, exactly those under Filling holes are, and they get the depths given there.
+- Without `fill_holes=1`, no pixel is filled. With it, the rule under Filling holes decides which are filled, and with what depth.
 - Filling never changes a depth that the camera measured, and a filled depth is less than 5 mm from each of the four beside it.
 - A missing pixel that isn't filled makes every cup over it score 0.
 
 The speed of scenes without the option was only measured by hand.
 
-The proofs about scoring, items and filling stop at turning a 16-bit float into micrometers. That it gives the right depth is tested, on all 65,536 patterns.
+The proofs about scoring, items and filling start from depths in micrometers. Turning a 16-bit float into micrometers is only tested, though on all 65,536 patterns.
 
-**Proved about a worker's turn:** given the cell's waiting scenes, it starts the one that has been due longest, if any is due. A scene that it starts isn't due again for 10 seconds. Listing those scenes, keeping that record between turns and the order of the cells' turns are only tested.
+**Proved about a cell's turn with a worker:** if any of its waiting scenes is due, the turn picks one that has been due longest. A scene is due from its cell's first turn after it arrives, and is due again 10 seconds after it's picked, in case the job failed. The rest is only tested: that the oldest of several new scenes goes first, that the list of waiting scenes and their times are kept right, and that the cells take turns fairly.
 
 **Only tested:**
 - Reading requests and writing JSON, and refusing callers without a token.
-- Each bin shows its own newest scene's ranking and items, through drawn histories of uploads, refusals, crashes and power losses.
+- Each bin shows its own newest scene's ranking and items, through random histories of uploads, refusals, crashes and power losses.
 - After a 429, a bin never shows an older scene, whatever fails and whichever uploads race with it.
-- The built server, with its memory full, marks a bin as refused for scenes from 8 KB to 16 MiB, sent alone or four at once. A disk that fills as a scene is written does the same in a simulation.
+- The built server, with its memory full of ranked bins, marks a bin as refused for scenes from 8 KB to 16 MiB, sent alone or four at once. A disk that fills as a scene is written does the same in a simulation.
 - An upload with an unknown name in its query gets 400, which names it.
 - The server doesn't start with a token of under 16 bytes, and then neither shows it nor writes to its data.
 - Data from before `floor_mm` or `fill_holes` opens, its scenes don't have those options, and they can be sent again.
 - `fill_holes` is read from the query and kept through a crash, and any value but `0` or `1` gets 400.
 - A number can't be reused with another pixel, margin, cup radius, floor, `fill_holes` or shape.
 - An accepted scene gets its ranking through crashes, power losses, a full disk and failed jobs. A failed job is tried again however busy its cell is.
-- Other cells' backlogs don't hold up a cell's scene for more than a round. That's tried with up to four cells, one to four workers, slow and quick scenes, and a cell that keeps replacing its scene.
+- Other cells' backlogs don't hold up a cell's scene for more than a round. That's tried with up to four cells, one to four workers, slow and quick scenes, and a cell that keeps replacing its scene. It isn't tried with memory short, where one cell's backlog can delay another's uploads or get them turned away.
 - Busy cells whose scenes take equally long get equal turns, however many scenes each sends.
 - Controllers are told of changes, and a cell is held to 100 streams.
 - A body over 16 MiB gets 413, and an upload gets 507 when the disk is full or bins have filled the memory.
