@@ -1,5 +1,26 @@
 # Reviews
 
+## 2027-01-07, second review, at 1b265a1
+No new bug was found. The code hasn't changed since the first review, below, so its bug is still open. Everything here was seen in the built server, on four cores.
+
+### For the owner to decide
+Each of these follows from the documented rules, or is the server library's way. But each could hurt a user.
+- **A cell that sends a little more than can be scored may get no rankings at all.** One cell sent 16 bins in turn, a scene every 125 ms: `width=4096&height=2048&margin=0&floor_mm=990`, every depth 0.5. So each bin was captured every 2 seconds, and a job takes only 0.55. In three runs, no bin was ranked after the first 10 seconds, until the captures stopped at 35. Every upload got 202, and the workers stayed busy on results that were thrown away. At a scene every 160 ms, all were ranked. NOTES.md gives a turn to the scene that has been in line longest, and here that's always the next to be replaced.
+- **One stray far depth gives bare floor the top score.** Take a 320 × 240 floor at 1.0, with margin 0, a box at 0.95 over rows and columns 40–80, and the pixel (120, 160) at 1.5. Then 24 points on the floor score 1000, as the box's best do. The items are unaffected.
+- **After a disk error, a bin keeps its old points, and `/healthz` says 200.** That was so straight after an upload's 503 for a failed write, a failed sync, a moved data folder and a replaced data file. An upload that stalls and gets 408 leaves the old points too.
+- **A cell may get fewer than its 100 streams.** The server holds three for each MiB of its memory limit. At 128M, four cells opened 100 each, and 16 of those waited 30 seconds and got 503.
+- **An upload that gets 500 may have been accepted.** At 160M, one of the largest scenes got 500, and was then ranked. Refused scenes in README.md doesn't give that outcome, though its advice to send the scene again covers it.
+
+### Tried, and found right
+- **Events:** 3,900 listeners on 1,300 bins, which fetched at each event through racing uploads and 429s. None was left behind. Also 2,000 reconnections, streams that are never read, and a shutdown with streams open.
+- **Awkward clients:** a body that takes 80 seconds, hang-ups, 200 pipelined uploads, `Expect: 100-continue`, and odd headers. One cell's 700 stalled uploads didn't delay another's.
+- **Load:** 2,000 uploads at once, from one cell and from 100, with every 429 recorded. Also 150,000 bins from 500 cells, `WORKERS` up to 1,024, and two minutes of steady uploads at 256M, in which memory and disk use leveled off.
+- **Disk faults,** injected into the running server: no space, failed writes and syncs, 11-second syncs, and a limit on file size. Every accepted scene was ranked, and uploads worked again without a restart.
+- **Restarts:** with the memory full of ranked bins, and after kills with the largest scenes waiting, at limits from 144M to 512M. The largest scene was also uploaded with each of the 256 values in its depths' low byte.
+- **Older releases:** data from four releases before `floor_mm`, with ranked and waiting scenes, after a kill and after a clean stop. Without `fill_holes`, two of the largest scenes get the same candidates and items as in the release before that option, and no slower.
+
+The disk faults were simulated, and a real power loss wasn't tried. README.md's account of what's proved wasn't checked again.
+
 ## 2027-01-07, at 87eeae4
 One bug was found. Everything below was seen in the built server, on four cores.
 
