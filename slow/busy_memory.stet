@@ -1,0 +1,8 @@
+// The loads that are too long for test/busy_memory.stet. Run it in an empty folder, with the built
+// server's path in PROGRAM, a free port in PORT, and its address in URL.
+import /test/support/loads
+
+fn main() {
+  loads.replace_rankings_with_huge_scenes("256M", cells: 8)
+  loads.replace_rankings_with_huge_scenes("512M", cells: 8)
+}

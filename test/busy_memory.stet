@@ -1,0 +1,4 @@
+// Keeps the built server's memory busy with uploads and jobs, which a scenario test can't do.
+import ./support/loads
+
+fn main() { loads.replace_rankings_with_huge_scenes("256M", cells: 4) }
