@@ -3,6 +3,8 @@
 import /test/support/loads
 
 fn main() {
+  loads.send_drawn_scenes("96M", bins: 100)
+  loads.send_drawn_scenes("256M", bins: 100)
   loads.replace_rankings_with_huge_scenes("256M", cells: 8)
   loads.replace_rankings_with_huge_scenes("512M", cells: 8)
 }

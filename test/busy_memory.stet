@@ -1,4 +1,7 @@
 // Keeps the built server's memory busy with uploads and jobs, which a scenario test can't do.
 import ./support/loads
 
-fn main() { loads.replace_rankings_with_huge_scenes("256M", cells: 4) }
+fn main() {
+  loads.send_drawn_scenes("160M", bins: 25)
+  loads.replace_rankings_with_huge_scenes("256M", cells: 4)
+}

@@ -3,6 +3,7 @@
 import exec
 import half { F16 }
 import json { Json }
+import random
 import settings
 import tasks
 import web
@@ -101,4 +102,21 @@ pub fn replace_rankings_with_huge_scenes(memory: Setting, cells: Int) {
       for bin in 0..100 { expect_to_move_on(cell, bin, capture) }
     })
   })
+}
+
+// Eight cells send scenes of drawn sizes, to bins that are new, waiting, ranked or refused. Every
+// bin has to move on, and each scene that's kept has to be ranked.
+pub fn send_drawn_scenes(memory: Setting, bins: Int) {
+  captures = [level(20, 20), level(640, 480), level(4096, 512), level(4096, 2048), huge()]
+  with_server(memory, "drawn", () => tasks.each_index(8, cell => {
+    var rng = random.new(cell)
+    for bin in 0..bins {
+      if rng.below(3) > 0 { _ = upload(cell, bin, 5, captures[rng.below(captures.size)]) }
+      expect_to_move_on(cell, bin, captures[rng.below(captures.size)])
+    }
+
+    for bin in 0..bins {
+      if shown(cell, bin).status != "refused" { expect_ranked(cell, bin, 1m) }
+    }
+  }))
 }
