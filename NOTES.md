@@ -11,7 +11,7 @@
 5. An accepted scene gets its ranking, and its items if it has a floor, even after a crash, unless a newer scene is received first.
 6. One cell's backlog doesn't hold up the other cells, or get it more turns than they have.
 7. A controller that's listening is told when its bin's number or status changes.
-8. Once a cell has been told 429 for a scene, that bin never again shows points from an older one, even after a crash.
+8. Once a cell has been told that there was no room for a scene, that bin never again shows points from an older one, even after a crash. The one exception is a 5xx when the disk, or memory that stays full, can't take even the number.
 9. A refusal never takes away the ranking, or the place in line, of a scene with the same number or a higher one.
 10. A pick's whole cup lies on its own item, never on the floor or across two surfaces, and no item is listed twice.
 11. The listed items' areas and the three counts in `rest` add up to exactly the number of pixels clear of the margin.
@@ -26,6 +26,7 @@
 - A bin's highest number is never reset, even if a counter restarts or jumps ahead by mistake. The 409 says which number to beat. Cells that share a bin need one sequence, such as the capture time in milliseconds.
 - Depths are in meters, and the weights are those in README.md. They haven't been tuned on a real cell.
 - A 5xx counts as a refusal for lack of room unless it's known to be something else. So an upload changes nothing if it's cut off, by its cell or by a shutdown, or if the store reports a disk error other than a full disk. If the body wasn't read, the upload counts as well formed when its token, path, query and `Content-Length` are right. One that's sent in chunks is taken to have the right length.
+- Memory counts as staying full once a refusal's number couldn't be saved for 30 seconds, or 5 seconds into a shutdown. For a bin that has had no scene, it also does if what's stored takes 70% of the limit, not counting waiting scenes.
 - A 429 is only sent once its number is on disk. If that can't be saved, as for a new bin when memory is full, the cell gets 507 or another 5xx instead. The 429 for too many idempotency keys refuses its scene in the same way as `backlog_full`.
 - A bin's id has 1 to 200 bytes and no slash, and a scene number is from 0 to 2^53 − 1. Others get 404, except that `.`, `..`, an encoded slash, a control character, invalid UTF-8 or a `;` that isn't encoded gets 400. A scene's sides are 1 to 4,096 pixels, and its margin is at most 4,096.
 - In an upload's query, capitals make a different name. If it has several unknown names, the 400 gives the first, ahead of any missing or bad value. The other routes ignore their queries.

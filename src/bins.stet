@@ -65,11 +65,14 @@ fn upload(
     Frozen.of(parsed)
   })
 
+  // A bin never goes back, so this needs no change, which could be stopped for lack of memory.
+  if database.state().newest_number(bin) is some(newest) and number < newest { fail stale(newest) }
+
   database.write(request, cell, (state, tx) => {
     match state.receive(bin, Waiting { cell: tx.user_id, received_at: tx.now, scene }) {
       :accepted | :repeated => Accepted(Uploaded { bin, scene: number }).respond()
       :number_reused => fail error.conflict("another scene has that number", code: "number_reused")
-      :stale(newest) => fail error.conflict("the bin is at scene {newest}", code: "stale_scene")
+      :stale(newest) => fail stale(newest)
       :backlog_full =>
         fail error.new(429, "this cell has too many scenes waiting", code: "backlog_full")
     }
@@ -79,6 +82,10 @@ fn upload(
     if e.status == 429 { refusals.save(bin, number) }
     fail e
   }
+}
+
+fn stale(newest: SceneNumber) -> error.Error {
+  error.conflict("the bin is at scene {newest}", code: "stale_scene")
 }
 
 // Answers each request as usual, but notes an upload's bin and number before its body is read.

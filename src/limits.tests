@@ -1,4 +1,5 @@
 // What the server does at each of its limits. The scripts in test/ try real sizes and memory.
+import runtime
 import server/scenarios {
   becomes_true, checkpoint, power_loss, send_sigterm, set_disk_fault, start, wait, write,
 }
@@ -62,6 +63,15 @@ test "if the disk has room for a scene's number but not its depths, the bin is r
     start([])
     expect north.get("/bins/a/ranking").body
       == `{"bin":"a","scene":3,"status":"refused","candidates":[]}`
+  })
+}
+
+test "a cell isn't kept waiting for room that nothing will give back" {
+  with_server(() => {
+    if each(false, true) { set_disk_fault(:full) } else { runtime.simulate_memory_shortage(true) }
+    sent_at = Clock.now()
+    expect upload(cell("north"), "new", empty_bin(1)).status() == 507
+    expect Clock.now() < sent_at + 1s
   })
 }
 

@@ -1,6 +1,7 @@
 // A scene that's turned away for lack of room has still been received. Its bin's items have moved,
 // so its number is saved, which withdraws the bin's older scene or ranking.
 import error
+import runtime
 import serving
 import tasks
 import server/http { Response }
@@ -33,8 +34,9 @@ pub fn save_if_out_of_room(
 ) -> Response {
   unanswered = Unanswered { bin, number }
   response = answer() catch e {
-    // A canceled request wasn't turned away. At a shutdown, `run` may not be there to ask either.
-    if not is_lack_of_room(e) or tasks.is_canceled() { unanswered.cancel_cleanup() }
+    // One that ran out of time may have been waiting for room, but these weren't turned away.
+    is_cut_off = tasks.cancel_reason() is some(reason) and reason is not :timed_out
+    if is_cut_off or not is_lack_of_room(e) { unanswered.cancel_cleanup() }
     fail e
   }
 
@@ -43,10 +45,14 @@ pub fn save_if_out_of_room(
 }
 
 // The library has several statuses and causes for low memory, so this leaves out only what's known
-// to be something else: a failed write's cause is `:other`, and a failed sync's is `:unknown`.
+// to be something else.
 fn is_lack_of_room(failure: error.Error) -> Bool {
-  is_disk_error = failure.status == 503 and failure.cause is :other | :unknown
-  failure.status >= 500 and not is_disk_error
+  failure.status >= 500 and not is_disk_error(failure)
+}
+
+// A failed write's cause is `:other`, and a failed sync's is `:unknown`.
+fn is_disk_error(failure: error.Error) -> Bool {
+  failure.status == 503 and failure.cause is :other | :unknown
 }
 
 unique type Unanswered { bin: BinId, number: SceneNumber } cleanup ask_to_save(bin, number)
@@ -56,12 +62,40 @@ pub locked port ToSave = work_queue.Queue<(BinId, SceneNumber), ()>
 // A request only needs one place.
 pub const queue_capacity = 1_000_000
 
+// Memory that has had no room for a number for this long is taken to stay full.
+const patience = 30s
+
+// Even so small a change may be stopped while a large scene is being saved, or be left waiting
+// behind one. So each try is short, and there are more until one works.
 fn ask_to_save(bin: BinId, number: SceneNumber) {
-  if not database.state().bins.has(bin) { return }
-  work_queue.call(ToSave, (bin, number)) catch e {
-    Log.line("couldn't record that scene {number} of bin {bin} was refused: {e}")
+  give_up_at = Clock.monotonic() + patience
+  while is_worth_saving(bin, number) {
+    tasks.uncanceled(2s, () => work_queue.call(ToSave, (bin, number))) catch e {
+      if is_disk_error(e)
+          or e.cause is :full
+          or is_about_to_stop()
+          or Clock.monotonic() > give_up_at {
+        return Log.line("couldn't record that scene {number} of bin {bin} was refused: {e}")
+      }
+
+      _ = tasks.uncanceled(1s, () => tasks.sleep(100ms))
+    }
   }
 }
+
+fn is_worth_saving(bin: BinId, number: SceneNumber) -> Bool {
+  newest = database.state().newest_number(bin) else return not is_memory_full_of_bins()
+  newest < number
+}
+
+// The store takes no new bin once 75% of the memory is in use. Waiting scenes will give theirs
+// back, but bins never do, so a cell isn't kept waiting for that.
+fn is_memory_full_of_bins() -> Bool {
+  serving.lasts_past(70, pages: -database.state().waiting_bytes() / 4096)
+}
+
+// `run` is canceled about 8 seconds after SIGTERM, and there's then nobody to ask.
+fn is_about_to_stop() -> Bool { runtime.read(:since_sigterm_ms) is some(ms) and ms > 5000 }
 
 // Runs until the server stops. With several workers, refusals that come together share a sync.
 pub fn run() {

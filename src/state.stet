@@ -120,6 +120,22 @@ pub fn State.refuse(edit self, id: BinId, number: SceneNumber) {
   @bins.put(id, :refused(number))
 }
 
+// Returns none if the bin has had no scene.
+pub fn State.newest_number(self, id: Str) -> SceneNumber? {
+  @bins.read(id, bin => bin.scene_number())
+}
+
+// What all cells' waiting scenes take.
+pub fn State.waiting_bytes(self) -> Int {
+  var bytes = 0
+  for row in @bins.all_by(it => it.waiting_since) {
+    :waiting(waiting) = row.value() else panic("only waiting bins are in this index")
+    bytes += waiting.scene.depths.size
+  }
+
+  bytes
+}
+
 // How many of the cell's scenes are waiting.
 spec fn State.backlog(self, cell: Text) -> Int {
   @bins.rows_with(it => it.waiting_for, cell).size()
