@@ -1,4 +1,5 @@
 // Cells that capture their bins faster than the workers can score them.
+import random
 import tasks
 import server/scenarios { wait }
 import ./clients { cell, cell_tokens, is_ranked, upload }
@@ -86,4 +87,27 @@ test "under overload, a bin that's captured too fast to be ranked holds up no ot
   // Its first scene has to be ranked by the time of its second.
   seldom = Camera { first: 20s, period: 20s, patience: 20s }
   expect_rankings(1, 600ms, in_turn(8, 400ms) + [too_fast, seldom])
+}
+
+// Periods are whole or half numbers of jobs, so a bin's captures can fall into step with its turns.
+test "whatever else is sent, a bin whose captures are three jobs apart keeps being ranked" (
+  seed: Int,
+) {
+  set_time_limit(120s)
+  var rng = random.new(seed)
+  (job, workers, bins, cells) = (1s, 1 + rng.below(2), 4 + rng.below(6), 1 + rng.below(2))
+  senders: List<List<Text>> = [["north"], ["south"], ["north", "south"]]
+  (usual, is_even) = (job * (6 + rng.below(5)) / 2, rng.below(2) == 0)
+  two_jobs_each = job * (2 * bins * cells / workers + 2)
+  cameras = List.filled_by(bins, bin => {
+    period = if is_even { usual } else { [job, job * 3, usual, job * 10][rng.below(4)] }
+    Camera {
+      first: if is_even { usual * bin / bins } else { 100ms * rng.below(30) },
+      period,
+      patience: if period < job * 3 { forever } else { two_jobs_each + period * 2 },
+      senders: senders[rng.below(2 * cells - 1)],
+    }
+  })
+
+  expect_rankings(workers, job, cameras, length: two_jobs_each + 30s)
 }
