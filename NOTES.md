@@ -2,13 +2,14 @@
 
 ## Open questions
 - **May a filled pixel itself be a candidate or a pick?** It isn't, today. SPEC.md and rule 3 say that no candidate lies on a pixel with missing depth, and the ticket for `fill_holes` doesn't lift that, nor does any of its cases fill a point that's tried. So a cup may cover filled pixels, but is only centered on a measured one. The cost is that an item with room for just one cup isn't listed if the camera drops that very pixel. The alternative is to reword rule 3, and try filled points too.
+- **When cells far outnumber the workers, should a bin's rankings outrank equal turns?** They don't, today. With more than two busy cells for each worker, a round of turns can take as long as the gap between a bin's captures. If the two keep in step, every one of its cell's turns may come just before that bin's next capture, and no order of the cell's own scenes helps. The bin then goes unranked until they drift apart, despite rule 16. The alternative is to score its new scene straight after a wasted job, which would make other cells wait up to twice as long.
 
 ## Rules that must always hold
 1. A bin's ranking always comes from the highest scene number received for that bin, whether that scene was accepted or refused. A stale job never replaces a newer ranking.
 2. A ranking is sorted by score, highest first, and then by row and by column.
 3. No candidate lies on a pixel with missing depth, even one that's filled, or inside the border margin.
 4. Every score lies between 0 and 1000.
-5. An accepted scene gets its ranking, and its items if it has a floor, even after a crash, unless a newer scene is received first.
+5. An accepted scene gets its ranking, and its items if it has a floor, even after a crash and however busy any cell stays, unless a newer scene is received first.
 6. One cell's backlog doesn't hold up the other cells, or get it more turns than they have.
 7. A controller that's listening is told when its bin's number or status changes.
 8. Once a cell has been told that there was no room for a scene, that bin never again shows points from an older one, even after a crash. The one exception is a 5xx when the disk, or memory that stays full, can't take even the number.
@@ -19,9 +20,10 @@
 13. Without `fill_holes=1`, no pixel is filled, and a scene is scored no slower for the option being there.
 14. Filling never changes a depth that the camera measured.
 15. A missing pixel that isn't filled makes every cup over it score 0.
+16. Under overload, each bin whose captures are at least three jobs' time apart keeps getting rankings.
 
 ## Other rules
-- A new scene withdraws the old ranking at once. So a bin that's captured faster than it's scored has no ranking until the captures pause.
+- A new scene withdraws the old ranking at once. So a bin that's captured faster than it's scored has no ranking until the captures pause. Under overload, a ranking may be stored only just before the next capture withdraws it.
 - All cells share one set of bin ids, and any cell may upload or fetch any bin. Warehouses that mustn't see each other's bins each need their own server.
 - A bin's highest number is never reset, even if a counter restarts or jumps ahead by mistake. The 409 says which number to beat. Cells that share a bin need one sequence, such as the capture time in milliseconds.
 - Depths are in meters, and the weights are those in README.md. They haven't been tuned on a real cell.
@@ -36,7 +38,7 @@
 - A cup lies on a surface if all of its pixels do, even where they're only joined by a way round that's outside the cup.
 - A margin that leaves no room for the cup gives an empty ranking, and not an error. Candidates that score 0 are listed if there's room.
 - A cell that has 32 scenes waiting may still replace one of its own.
-- A scene that's replaced before its turn is never scored. A cell's turn goes to its scene that has been in line longest.
+- A scene that's replaced before its turn is never scored. A restart forgets the bins' places, and lines them up by their waiting scenes' ages.
 - A job that hasn't stored its ranking about 10 seconds after it started is taken to have failed, and goes to the back of its cell's line. If it was only slow, the scene is scored twice, which changes no answer. The largest scene takes under a second, or up to about three with a floor, so that needs `WORKERS` to be several times the number of cores.
 - A job that has started isn't interrupted, so a cell may wait for other cells' running jobs. If there are more busy cells than workers, it also waits for a round of turns, which has one job for each busy cell. Turns count jobs, and not the time that they take, so a cell with the largest scenes gets about 25 times the scoring time of one at 640 × 480, and a floor makes a job several times as long.
 - Changes that come close together may be reported by one event. A controller may listen to a bin that has had no scene yet, and each cell may have 100 streams open. Another gets 429.

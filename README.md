@@ -64,6 +64,12 @@ An upload that gets 507, 503 or 500 for lack of memory or disk does the same to 
 
 So after a 5xx, or no reply, the cell should send the scene again, and its controller should only use points whose `scene` is at least the number of the bin's latest capture.
 
+## Taking turns
+
+Busy cells get equal turns with the workers, and each cell's bins wait in a line for those turns. **A bin keeps its place in line, whatever new scenes it gets, until it's ranked or has had two turns.** Then it goes to the back.
+
+A turn scores the bin's newest scene. If another arrives meanwhile, the result is thrown away, and the second turn starts on a scene that's still fresh. So a cell that sends more than can be scored has some scenes skipped, but each bin whose captures are at least three jobs' time apart keeps getting rankings. With more than two busy cells for each worker, such a bin can still miss many rounds (see the open question in NOTES.md).
+
 ## Scores
 
 A point is tried if its row and column are multiples of R, the camera measured its depth, and a cup there stays clear of the margin. The cup covers the pixels within R rows and columns of the point. The best 256 are kept, and ties go by row and then by column, even for the last place.

@@ -1,7 +1,7 @@
 // Cells that capture their bins faster than the workers can score them.
 import random
 import tasks
-import server/scenarios { wait }
+import server/scenarios { checkpoint, wait }
 import ./clients { cell, cell_tokens, is_ranked, upload }
 import ./main { serve }
 import ./rankings
@@ -14,6 +14,7 @@ with scenarios
 fn main() {
   serve(scene => {
     _ = tasks.sleep(1ms * scene.layout.margin)
+    Log.line("scored scene {scene.number} at {Clock.now().ms()}")
     rankings.rank(scene)
   })
 }
@@ -30,46 +31,63 @@ fn in_turn(bins: Int, gap: Duration) -> List<Camera> {
   List.filled_by(bins, bin => Camera { first: gap * bin, period: gap * bins, patience: 20s })
 }
 
-// Each capture's time, bin and number, in order.
-fn captures(cameras: [Camera], length: Duration) -> List<(Duration, Int, Int)> {
-  var found = List<(Duration, Int, Int)>()
+// Each capture's time, bin and sender, in order. Its position is its scene number.
+fn captures(cameras: [Camera], length: Duration) -> List<(Duration, Int, Text)> {
+  var found = List<(Duration, Int, Text)>()
   for bin, camera in cameras {
-    var number = 0
-    while camera.first + camera.period * number < length {
-      found.push((camera.first + camera.period * number, bin, number))
-      number += 1
+    var time = camera.first, count = 0
+    while time < length {
+      found.push((time, bin, camera.senders[count % camera.senders.size]))
+      time += camera.period
+      count += 1
     }
   }
 
   found.sorted()
 }
 
-// A bin is looked at just before each capture. A ranking that's found then may date from as early
-// as its scene did, so the time to the next one is counted from there.
-fn expect_rankings(workers: Int, job: Duration, cameras: [Camera], length: Duration = 1m) {
-  scenarios.run(main, settings: [cell_tokens, "WORKERS={workers}"], () => {
-    began = Clock.now()
-    var unranked_since = cameras.map(camera => camera.first)
-    for (time, bin, number) in captures(cameras, length) {
-      camera = cameras[bin]
-      if Clock.now() < began + time { wait(began + time - Clock.now()) }
-      if number > 0 and is_ranked("{bin}", number - 1) {
-        expect time - unranked_since[bin] <= camera.patience
-        unranked_since[bin] = time - camera.period
-      } else {
-        expect time - unranked_since[bin] < camera.patience
-      }
+// Each ranking's scene number and time. These come from the log, since a fetch would miss one
+// that's stored just before its bin's next capture.
+fn stored_rankings(log: [Text]) -> Map<Int, Moment> {
+  var stored = Map<Int, Moment>()
+  for line in log {
+    match line.words().list() {
+      [.., "scored", "scene", number, "at", ms] => stored[whole(number)] = Moment.from_ms(whole(ms))
+      [.., "discarded", _, _, _, "scene", number, _, _, _] =>
+        stored.retain((n, _) => n != whole(number))
+      else => {}
+    }
+  }
 
+  stored
+}
+
+fn whole(word: Str) -> Int { word.to_int() else panic("the log has a number here") }
+
+fn expect_rankings(workers: Int, job: Duration, cameras: [Camera], length: Duration = 1m) {
+  planned = captures(cameras, length)
+  scenarios.run(main, settings: [cell_tokens, "WORKERS={workers}"], () => {
+    (began, since) = (Clock.now(), checkpoint())
+    var newest = Map<Int, Int>()
+    for number, (time, bin, sender) in planned {
+      if Clock.now() < began + time { wait(began + time - Clock.now()) }
       scene = scene_of(Layout { ..tiny, margin: job.ms() }, number, (_, _) => 1.0)
-      sender = cell(camera.senders[number % camera.senders.size])
-      expect upload(sender, "{bin}", scene).status() == 202
+      expect upload(cell(sender), "{bin}", scene).status() == 202
+      newest[bin] = number
     }
 
     // Once the captures stop, every bin's last scene is ranked.
     wait(job * (cameras.size + 2))
-    for bin in 0..cameras.size {
-      expect cell("north").get("/bins/{bin}/ranking").text_at("status") == "ranked"
+    for bin, number in newest { expect is_ranked("{bin}", number) }
+
+    var unranked_since = cameras.map(camera => began + camera.first)
+    for number, ranked_at in stored_rankings(since.log_lines()) {
+      (_, bin, _) = planned[number]
+      expect ranked_at - unranked_since[bin] <= cameras[bin].patience
+      unranked_since[bin] = ranked_at
     }
+
+    for bin, number in newest { expect unranked_since[bin] > began + planned[number].0 }
   })
 }
 
@@ -83,10 +101,8 @@ test "under a steady overload, each bin is ranked at least once in any 20 second
 test "under overload, a bin that's captured too fast to be ranked holds up no other" {
   set_time_limit(120s)
   too_fast = Camera { first: 0s, period: 100ms, patience: forever }
-
-  // Its first scene has to be ranked by the time of its second.
-  seldom = Camera { first: 20s, period: 20s, patience: 20s }
-  expect_rankings(1, 600ms, in_turn(8, 400ms) + [too_fast, seldom])
+  just_once = Camera { first: 20s, period: 1h, patience: 20s }
+  expect_rankings(1, 600ms, in_turn(8, 400ms) + [too_fast, just_once])
 }
 
 // Periods are whole or half numbers of jobs, so a bin's captures can fall into step with its turns.
@@ -104,7 +120,7 @@ test "whatever else is sent, a bin whose captures are three jobs apart keeps bei
     Camera {
       first: if is_even { usual * bin / bins } else { 100ms * rng.below(30) },
       period,
-      patience: if period < job * 3 { forever } else { two_jobs_each + period * 2 },
+      patience: if period < job * 3 { forever } else { two_jobs_each + period },
       senders: senders[rng.below(2 * cells - 1)],
     }
   })

@@ -1,6 +1,6 @@
 import random
 
-fn job(bin: Str) -> Job { Job { cell: "north", bin, scene_number: 1 } }
+fn job(bin: Str, scene_number: SceneNumber = 1) -> Job { Job { cell: "north", bin, scene_number } }
 
 test "a turn goes to the scene that has been due longest" {
   var starts = Starts.new()
@@ -13,7 +13,21 @@ test "a turn goes to the scene that has been due longest" {
   for bin in ["c", "a", "b", "d"] { expect starts.take_turn(later, now + 12s) == job(bin) }
 
   expect starts.take_turn(later, now + 21s) is none
-  expect starts.take_turn(later, now + 22s) == job("a")
+
+  // They all tie, and "a" and "b" have had their two turns.
+  for bin in ["c", "d", "a", "b"] { expect starts.take_turn(later, now + 22s) == job(bin) }
+}
+
+test "a bin keeps its place through new scenes, until it's ranked or has had two turns" {
+  var starts = Starts.new()
+  now = Clock.monotonic()
+  expect starts.take_turn([job("a"), job("b"), job("c")], now) == job("a")
+  expect starts.take_turn([job("b"), job("c"), job("d"), job("a", 2)], now + 1s) == job("a", 2)
+  expect starts.take_turn([job("b"), job("c"), job("d"), job("a", 3)], now + 2s) == job("b")
+
+  starts.leave_line(job("b"))
+  waiting = [job("d"), job("a", 3), job("b", 2), job("c", 2)]
+  for bin in ["c", "d", "a", "b"] { expect starts.take_turn(waiting, now + 3s)?.bin == bin }
 }
 
 test "a start is forgotten once it's old and its scene isn't waiting" {
@@ -21,10 +35,10 @@ test "a start is forgotten once it's old and its scene isn't waiting" {
   (now, waiting) = (Clock.monotonic(), [job("a"), job("b")])
   for _ in waiting { _ = starts.take_turn(waiting, now) }
 
-  starts.forget_ended(Set.of([job("a")]), now + 9s)
-  expect starts.due_at.keys() == waiting
-  starts.forget_ended(Set.of([job("a")]), now + 10s)
-  expect starts.due_at.keys() == [job("a")]
+  starts.forget_ended([job("a")], now + 9s)
+  expect starts.places.keys() == ["a", "b"]
+  starts.forget_ended([job("a")], now + 10s)
+  expect starts.places.keys() == ["a"]
 }
 
 // Scenes arrive, are replaced, fail and are ranked in any order, and a turn may come at any time.
@@ -38,7 +52,7 @@ test "a scene that's due is passed over at most once for each other that waits w
     now += 1s * rng.below(7)
     if not waiting.is_empty() and rng.below(8) == 0 { _ = waiting.remove(rng.below(waiting.size)) }
     if waiting.size < places and rng.below(8) > 0 { waiting.push(job("{step}")) }
-    if rng.below(2) == 0 { starts.forget_ended(Set.of(waiting), now) }
+    if rng.below(2) == 0 { starts.forget_ended(waiting, now) }
 
     due = waiting.filter(it => not (failed_at.get(it) is some(time) and now - time < 10s))
     chosen = starts.take_turn(waiting, now)

@@ -16,7 +16,7 @@ import ./turns { Turn, Turns }
 
 pub locked port Jobs = work_queue.Queue<Turn, ()>
 pub locked port Queued = Turns { ask, arrive, forget_if_any_lost }
-pub locked port Started = Starts { is_due, take_turn, forget_ended }
+pub locked port Started = Starts { is_due, take_turn, leave_line, forget_ended }
 
 // A cell only needs one place.
 pub const queue_capacity = 1_000_000
@@ -26,7 +26,7 @@ pub fn feed_queue() {
   while not tasks.is_canceled() {
     waiting = database.state().waiting_jobs()
     now = Clock.monotonic()
-    Started.forget_ended(Set.of(waiting), now)
+    Started.forget_ended(waiting, now)
     for job in waiting {
       if Started.is_due(job, now) { queue_turn(job.cell) }
     }
@@ -56,7 +56,7 @@ pub fn run(count: Int, rank: concurrent fn(Frozen<Scene>) -> Ranking fails error
     job = Started.take_turn(waiting, Clock.monotonic()) else return
     queue_turn(turn.cell)  // Another worker may be free for the cell's next scene.
     scene = database.state().waiting_scene(job.bin, job.scene_number) else return
-    save(job, rank(scene))
+    if save(job, rank(scene)) { Started.leave_line(job) }
   }))
 }
 
@@ -65,11 +65,12 @@ pub fn rank_on_helper_thread(scene: Frozen<Scene>) -> Ranking {
   cores.compute(() => rankings.rank(scene)) else fail error.unavailable("scoring was canceled")
 }
 
-fn save(job: Job, ranking: Ranking) {
+// Returns false if the bin has moved on.
+fn save(job: Job, ranking: Ranking) -> Bool {
   database.change(rules.no_caller(), (state, tx) => {
     tx.allow_when_full()  // A ranking replaces its scene, which is larger unless it's tiny.
-    if not state.finish(job.bin, ranking) {
-      tx.log_after_commit("discarded a ranking of scene {job.scene_number} of bin {job.bin}")
-    }
+    if state.finish(job.bin, ranking) { return true }
+    tx.log_after_commit("discarded a ranking of scene {job.scene_number} of bin {job.bin}")
+    false
   })
 }
