@@ -1,6 +1,7 @@
 import random
 import ./plain
-import ./samples { cluttered_bin, scene_of }
+import ./rankings
+import ./samples { Block, bin_with, cluttered_bin, scene_of }
 
 // The point (20, 20) has full clearance here, and all 24 of its neighbors.
 const roomy = Layout { width: 41, height: 41, margin: 2, cup_radius: 2 }
@@ -91,4 +92,41 @@ test "small and large cups follow README.md's rule, on wide and tall scenes" {
   }
 
   expect in_between > 0  // Or else the scene wouldn't show a part that's scaled wrongly.
+}
+
+fn pixel_at(row: Int, column: Int, meters: F64) -> Block { (row, row, column, column, meters) }
+
+test "one stray depth doesn't put bare floor level with a box" {
+  layout = Layout { width: 320, height: 240, margin: 0, cup_radius: 4, floor_mm: 990 }
+  box: Block = (40, 80, 40, 80, 0.95)
+  ranking = rankings.rank(bin_with([box, pixel_at(120, 160, 1.5)], layout))
+  points = ranking.candidates.map(it => (it.row, it.column, Int(it.score)))
+  on_floor = points.filter(((row, column, _)) => not (40 <= row <= 80 and 40 <= column <= 80))
+  expect on_floor[0] == (36, 88, 500)
+  expect points[0] == (44, 44, 1000) and points.count(point => point.2 == 1000) == 72
+  expect ranking == rankings.rank(bin_with([box], layout))
+
+  contents = ranking.contents else panic("the scene has a floor")
+  expect contents.items.map(it => (it.row, it.column, Int(it.depth_um), Int(it.score), it.area))
+    == [(60, 60, 950_195, 1000, 1681)]
+}
+
+test "a neighbor is a stray if it's 20 mm deeper than the point and each of the others" {
+  layout = Layout { width: 41, height: 41, margin: 0, cup_radius: 4 }
+  for (right, left, score) in [
+    (1.0, 1.0, 400),
+    (1.5, 1.0, 400),
+    (1.0205078125, 1.0, 400),
+    (1.01953125, 1.0, 430),
+    (1.5, 1.5, 900),
+    (1.5, 1.125, 608),
+  ] {
+    scene = bin_with([pixel_at(20, 28, right), pixel_at(20, 12, left)], layout)
+    expect score_at(scene, 20, 20) == score
+  }
+}
+
+test "a point's only neighbor is never a stray" {
+  layout = Layout { width: 13, height: 9, margin: 0, cup_radius: 4 }
+  expect score_at(bin_with([pixel_at(4, 12, 1.5)], layout), 4, 4) == 800
 }
