@@ -65,6 +65,11 @@ fn height(scene: Scene, row: Int, column: Int, depth: Int) -> Int {
   }
 
   if neighbors.is_empty() { return 0 }
+  neighbors.sort()
+  (others, deepest) = (neighbors[..neighbors.size - 1], neighbors[neighbors.size - 1])
+  is_stray = deepest >= depth + 20_000 and others.all(other => deepest >= other + 20_000)
+  if is_stray and neighbors.size > 1 { _ = neighbors.pop() }
+
   rise = neighbors.sum().floor_div(neighbors.size) - depth
   rise.floor_div(20).clamp(0, 1000)
 }

@@ -9,8 +9,10 @@ const worst_unevenness = 10_000  // In micrometers. A cup can't seal over this m
 const best_height = 20_000       // In micrometers. Standing any higher earns no more.
 const best_clearance = 8         // In cup radii. Being any farther from the walls earns no more.
 
-const neighbor_distances = [2, 4, 8]  // In cup radii.
 const directions = [(-1, -1), (-1, 0), (-1, 1), (0, -1), (0, 1), (1, -1), (1, 0), (1, 1)]
+
+// The rows and columns from a point to each of its neighbors, in cup radii.
+const neighbors = [2, 4, 8].flat_map(radii => directions.map(((r, c)) => (r * radii, c * radii)))
 
 pub spec fn can_hold_cup(scene: Scene, row: Int, column: Int) -> Bool {
   scene.layout.is_clear_of(scene.layout.margin + scene.layout.cup_radius, row, column)
@@ -122,34 +124,29 @@ fn wall_clearance(layout: Layout, row: Int, column: Int) -> Score {
 // Compares the point with the mean of its neighbors, apart from walls and missing depths.
 fn height_above_neighbors(scene: Scene, row: Int, column: Int, depth: Micrometers) -> Score {
   require 0 <= row < scene.layout.height, 0 <= column < scene.layout.width
-  claim result == stated.height(scene, row, column, depth)
+  claim stated.is_height(scene, row, column, depth, result)
 
-  var total = 0, count = 0
-  for ring, distance in neighbor_distances {
-    invariant total
-      == neighbor_distances[..ring].sum(radii => stated.ring_drop(scene, row, column, depth, radii))
-    invariant count == neighbor_distances[..ring].sum(
-      radii => stated.ring_count(scene, row, column, depth, radii)
-    )
-
-    reach = distance * scene.layout.cup_radius
-    spec (total_before, count_before) = (total, count)
-    for at, (down, right) in directions {
-      invariant total
-        == total_before + directions[..at].sum(
-          ((r, c)) => stated.neighbor(scene, row + r * reach, column + c * reach, depth).0
-        )
-      invariant count
-        == count_before + directions[..at].sum(
-          ((r, c)) => stated.neighbor(scene, row + r * reach, column + c * reach, depth).1
-        )
-
-      (other_row, other_column) = (row + down * reach, column + right * reach)
-      if scene.layout.clearance(other_row, other_column) < 0 { continue }
-      other = scene.depth_at(other_row, other_column) else continue
-      total += other - depth  // What's lower in the bin is farther from the camera.
-      count += 1
+  // However deep one pixel reads, it can't make level floor look like the top of something.
+  claim every odd in 0..24 {
+    is_floor = every number in 0..24 {
+      number == odd or stated.neighbor(scene, row, column, depth, number).0 <= 0
     }
+
+    count = stated.neighbor_count(scene, row, column, depth)
+    if is_floor and count > 1 { result * count < 1000 }
+  }
+
+  radius = scene.layout.cup_radius
+  var total = 0, count = 0
+  for at, (down, right) in neighbors {
+    invariant total == range_list(0, at).sum(n => stated.neighbor(scene, row, column, depth, n).0)
+    invariant count == range_list(0, at).sum(n => stated.neighbor(scene, row, column, depth, n).1)
+
+    (other_row, other_column) = (row + down * radius, column + right * radius)
+    if scene.layout.clearance(other_row, other_column) < 0 { continue }
+    other = scene.depth_at(other_row, other_column) else continue
+    total += other - depth  // What's lower in the bin is farther from the camera.
+    count += 1
   }
 
   if count == 0 { 0 } else { share(total / count, best_height) }

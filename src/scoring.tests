@@ -130,3 +130,29 @@ test "a point's only neighbor is never a stray" {
   layout = Layout { width: 13, height: 9, margin: 0, cup_radius: 4 }
   expect score_at(bin_with([pixel_at(4, 12, 1.5)], layout), 4, 4) == 800
 }
+
+// Only near the camera are 16-bit floats fine enough to be exactly 20 mm, or 19.999 mm, apart.
+test "exactly 20 mm makes a stray" {
+  (near, far, score) = each(
+    (0.007801055908203125, 0.027801513671875, 500),
+    (0.0038967132568359375, 0.023895263671875, 520),
+  )
+
+  scene = scene_of(roomy, (row, column) => if (row, column) == (20, 24) { far } else { near })
+  expect score_at(scene, 20, 20) == score
+}
+
+test "a scene with strays follows README.md's rule" (seed: Int) {
+  var rng = random.new(seed)
+  (width, height) = (5 + rng.below(20), 5 + rng.below(20))
+  scene = scene_of(Layout { width, height, margin: rng.below(2), cup_radius: 2 }, (row, column) => {
+    is_odd = row % 4 == 2 and column % 4 == 2 and rng.below(4) == 0
+    if is_odd { floor + step * F64(rng.below(20) - 4) } else { floor }
+  })
+
+  for row in 0..height by 2 {
+    for column in 0..width by 2 {
+      expect score_at(scene, row, column) == plain.score(scene, row, column)
+    }
+  }
+}

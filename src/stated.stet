@@ -38,33 +38,45 @@ pub spec fn clearance(layout: Layout, row: Int, column: Int) -> Int {
   (1000 * gap / (8 * layout.cup_radius)).clamp(0, 1000)
 }
 
-// How far below `depth` a neighbor lies, and 1 to count it. Both are 0 if it doesn't count.
-pub spec fn neighbor(scene: Scene, row: Int, column: Int, depth: Int) -> (Int, Int) {
-  if not scene.layout.is_clear_of(scene.layout.margin, row, column) { return (0, 0) }
-  other = scene.depth_at(row, column) else return (0, 0)
+// How far below `depth` a point's neighbor lies, and 1 to count it. Both are 0 if it doesn't count.
+// Neighbors are numbered from 0 to 23, ring by ring, and in each as a 3 × 3 grid without its middle.
+pub spec fn neighbor(scene: Scene, row: Int, column: Int, depth: Int, number: Int) -> (Int, Int) {
+  radii = if number < 8 { 2 } else if number < 16 { 4 } else { 8 }
+  square = if number % 8 < 4 { number % 8 } else { number % 8 + 1 }
+  other_row = row + (square / 3 - 1) * radii * scene.layout.cup_radius
+  other_column = column + (square % 3 - 1) * radii * scene.layout.cup_radius
+  if not scene.layout.is_clear_of(scene.layout.margin, other_row, other_column) { return (0, 0) }
+  other = scene.depth_at(other_row, other_column) else return (0, 0)
   (other - depth, 1)
 }
 
-// Adds up `f` over the eight pixels that are `reach` steps from this one.
-spec fn ring_sum(row: Int, column: Int, reach: Int, f: fn(Int, Int) -> Int) -> Int {
-  (up, down, left, right) = (row - reach, row + reach, column - reach, column + reach)
-  above = f(up, left) + f(up, column) + f(up, right)
-  below = f(down, left) + f(down, column) + f(down, right)
-  above + f(row, left) + f(row, right) + below
+// Whether a neighbor is 20 mm deeper than the point, and than each of the others.
+spec fn is_far_deepest(scene: Scene, row: Int, column: Int, depth: Int, number: Int) -> Bool {
+  drop = neighbor(scene, row, column, depth, number).0
+  drop >= 20_000 and every other in 0..24 {
+    (other_drop, counts) = neighbor(scene, row, column, depth, other)
+    other == number or counts == 0 or drop - other_drop >= 20_000
+  }
 }
 
-pub spec fn ring_drop(scene: Scene, row: Int, column: Int, depth: Int, radii: Int) -> Int {
-  ring_sum(row, column, radii * scene.layout.cup_radius, (r, c) => neighbor(scene, r, c, depth).0)
+pub spec fn neighbor_count(scene: Scene, row: Int, column: Int, depth: Int) -> Int {
+  range_list(0, 24).sum(number => neighbor(scene, row, column, depth, number).1)
 }
 
-pub spec fn ring_count(scene: Scene, row: Int, column: Int, depth: Int, radii: Int) -> Int {
-  ring_sum(row, column, radii * scene.layout.cup_radius, (r, c) => neighbor(scene, r, c, depth).1)
-}
-
-pub spec fn height(scene: Scene, row: Int, column: Int, depth: Int) -> Int {
-  total = [2, 4, 8].sum(radii => ring_drop(scene, row, column, depth, radii))
-  count = [2, 4, 8].sum(radii => ring_count(scene, row, column, depth, radii))
+spec fn mean_height(total: Int, count: Int) -> Int {
   if count == 0 { 0 } else { (total / count / 20).clamp(0, 1000) }
+}
+
+pub spec fn is_height(scene: Scene, row: Int, column: Int, depth: Int, height: Int) -> Bool {
+  total = range_list(0, 24).sum(number => neighbor(scene, row, column, depth, number).0)
+  count = neighbor_count(scene, row, column, depth)
+  has_stray = count > 1 and any number in 0..24 { is_far_deepest(scene, row, column, depth, number) }
+  if not has_stray { return height == mean_height(total, count) }
+  every number in 0..24 {
+    if is_far_deepest(scene, row, column, depth, number) {
+      height == mean_height(total - neighbor(scene, row, column, depth, number).0, count - 1)
+    }
+  }
 }
 
 // Whether the pixel is clear of the margin, and has a depth that isn't floor.
