@@ -80,7 +80,9 @@ Each depth is first rounded down to whole micrometers. A point then gets three p
 |-|-|-|
 | **Flatness** | 1000 − ⌊U / 10⌋ | U is the most that a pixel under the cup differs from the point, in micrometers. Flatness is 0 if any of them is missing, or if U reaches 10 mm |
 | **Clearance** | ⌊1000 × G / (8 × R)⌋ | G is the number of pixels between the cup and the nearest side of the margin |
-| **Height** | ⌊A / 20⌋ | A is the mean depth of the point's neighbors minus its own, in micrometers. They're the pixels 2R, 4R and 8R steps away in each of eight directions, where a diagonal step is one row and one column. Those that are missing, in the margin or outside the scene don't count, and with none left, height is 0. It's 1000 once A reaches 20 mm |
+| **Height** | ⌊A / 20⌋ | A is the mean depth of the point's neighbors minus its own, in micrometers. They're the pixels 2R, 4R and 8R steps away in each of eight directions, where a diagonal step is one row and one column. Those that are missing, in the margin or outside the scene don't count, and nor does a stray. With none left, height is 0. It's 1000 once A reaches 20 mm |
+
+A **stray** is a neighbor that's at least 20 mm deeper than the point, and also at least 20 mm deeper than each other neighbor that counts, as a reflection may be. So at most one is left out, and a point's only neighbor always counts. **Two strays among a point's neighbors can still fool it,** and give bare floor a high score.
 
 The score is ⌊flatness × (3000 + 2 × clearance + 5 × height) / 10,000⌋. So bare, level floor scores at most 500, and a point where the cup can't seal scores 0.
 

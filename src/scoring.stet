@@ -7,6 +7,7 @@ pub type Score = Int where 0 <= it <= 1000
 
 const worst_unevenness = 10_000  // In micrometers. A cup can't seal over this much.
 const best_height = 20_000       // In micrometers. Standing any higher earns no more.
+const stray_gap = 20_000         // In micrometers. A lone pixel this much deeper is a reflection.
 const best_clearance = 8         // In cup radii. Being any farther from the walls earns no more.
 
 const directions = [(-1, -1), (-1, 0), (-1, 1), (0, -1), (0, 1), (1, -1), (1, 0), (1, 1)]
@@ -121,7 +122,7 @@ fn wall_clearance(layout: Layout, row: Int, column: Int) -> Score {
   share(layout.clearance(row, column) - layout.cup_radius, best_clearance * layout.cup_radius)
 }
 
-// Compares the point with the mean of its neighbors, apart from walls and missing depths.
+// Compares the point with the mean of its neighbors, apart from walls, missing depths and a stray.
 fn height_above_neighbors(scene: Scene, row: Int, column: Int, depth: Micrometers) -> Score {
   require 0 <= row < scene.layout.height, 0 <= column < scene.layout.width
   claim stated.is_height(scene, row, column, depth, result)
@@ -138,15 +139,47 @@ fn height_above_neighbors(scene: Scene, row: Int, column: Int, depth: Micrometer
 
   radius = scene.layout.cup_radius
   var total = 0, count = 0
+
+  // These start at the point itself, which a stray has to beat too.
+  var deepest = 0, next_deepest = 0
+  spec var deepest_at = -1
+  spec var next_at = -1
   for at, (down, right) in neighbors {
     invariant total == range_list(0, at).sum(n => stated.neighbor(scene, row, column, depth, n).0)
     invariant count == range_list(0, at).sum(n => stated.neighbor(scene, row, column, depth, n).1)
+    invariant 0 <= next_deepest <= deepest and deepest_at < at and next_at < at
+    invariant if next_deepest == 0 { total <= deepest }
+    invariant deepest
+      == if deepest_at < 0 { 0 } else { stated.neighbor(scene, row, column, depth, deepest_at).0 }
+    invariant if next_deepest > 0 {
+      next_at >= 0
+        and next_at != deepest_at
+        and next_deepest == stated.neighbor(scene, row, column, depth, next_at).0
+    }
+
+    invariant every n in 0..at {
+      n == deepest_at or stated.neighbor(scene, row, column, depth, n).0 <= next_deepest
+    }
 
     (other_row, other_column) = (row + down * radius, column + right * radius)
     if scene.layout.clearance(other_row, other_column) < 0 { continue }
     other = scene.depth_at(other_row, other_column) else continue
-    total += other - depth  // What's lower in the bin is farther from the camera.
+    drop = other - depth  // What's lower in the bin is farther from the camera.
+    total += drop
     count += 1
+    if drop > deepest {
+      (deepest, next_deepest) = (drop, deepest)
+      spec next_at = deepest_at
+      spec deepest_at = at
+    } else if drop > next_deepest {
+      next_deepest = drop
+      spec next_at = at
+    }
+  }
+
+  if count > 1 and deepest - next_deepest >= stray_gap {
+    total -= deepest
+    count -= 1
   }
 
   if count == 0 { 0 } else { share(total / count, best_height) }

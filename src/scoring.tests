@@ -35,8 +35,10 @@ test "each of the 24 neighbors counts alike, and other pixels don't" {
   reach = each(4, 8, 16)
   (down, right) = (each(-1, 0, 1), each(-1, 0, 1))
   if down == 0 and right == 0 { return }
-  expect score_at(floor_with((20 + down * reach, 20 + right * reach), 1.375), 20, 20) == 890
-  expect score_at(floor_with((20 + down * 6, 20 + right * 6), 1.375), 20, 20) == 500
+  dip = floor + 5.0 * step  // Any deeper, and it would be a stray.
+  expect score_at(floor_with((20 + down * reach, 20 + right * reach), dip), 20, 20) == 520
+  expect score_at(floor_with((20 + down * reach, 20 + right * reach), 1.375), 20, 20) == 500
+  expect score_at(floor_with((20 + down * 6, 20 + right * 6), dip), 20, 20) == 500
 }
 
 test "clearance from the walls earns up to 200" {

@@ -39,7 +39,8 @@ pub spec fn clearance(layout: Layout, row: Int, column: Int) -> Int {
 }
 
 // How far below `depth` a point's neighbor lies, and 1 to count it. Both are 0 if it doesn't count.
-// Neighbors are numbered from 0 to 23, ring by ring, and in each as a 3 × 3 grid without its middle.
+// Neighbors are numbered from 0 to 23, ring by ring, and in each as a 3 × 3 grid without its
+// middle.
 pub spec fn neighbor(scene: Scene, row: Int, column: Int, depth: Int, number: Int) -> (Int, Int) {
   radii = if number < 8 { 2 } else if number < 16 { 4 } else { 8 }
   square = if number % 8 < 4 { number % 8 } else { number % 8 + 1 }
@@ -70,7 +71,8 @@ spec fn mean_height(total: Int, count: Int) -> Int {
 pub spec fn is_height(scene: Scene, row: Int, column: Int, depth: Int, height: Int) -> Bool {
   total = range_list(0, 24).sum(number => neighbor(scene, row, column, depth, number).0)
   count = neighbor_count(scene, row, column, depth)
-  has_stray = count > 1 and any number in 0..24 { is_far_deepest(scene, row, column, depth, number) }
+  has_stray = count > 1
+    and any number in 0..24 { is_far_deepest(scene, row, column, depth, number) }
   if not has_stray { return height == mean_height(total, count) }
   every number in 0..24 {
     if is_far_deepest(scene, row, column, depth, number) {
