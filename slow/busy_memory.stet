@@ -7,4 +7,6 @@ fn main() {
   loads.send_drawn_scenes("256M", bins: 100)
   loads.replace_rankings_with_huge_scenes("256M", cells: 8)
   loads.replace_rankings_with_huge_scenes("512M", cells: 8)
+  loads.crowd_another_cell("256M", 30s)
+  loads.crowd_another_cell("512M", 30s)
 }

@@ -120,3 +120,35 @@ pub fn send_drawn_scenes(memory: Setting, bins: Int) {
     }
   }))
 }
+
+// One cell sends the largest scenes as fast as they're answered, beside another's ordinary ones.
+pub fn crowd_another_cell(memory: Setting, length: Duration) {
+  (east, west) = (0, 1)
+  (large, ordinary) = (huge(), level(640, 480))
+  with_server(memory, "crowded", () => {
+    end = Clock.monotonic() + length
+    tasks.each_index(1 + length.ms() / 200, task => {
+      if task == 0 { return send_until(end, east, large) }
+
+      _ = tasks.sleep(200ms * (task - 1))
+      deadline = Clock.monotonic() + 5s
+      status = upload(west, task, 1, ordinary)
+      if status != 202 { panic("an ordinary scene got {status}") }
+      expect_ranked(west, task, 5s)
+      if Clock.monotonic() > deadline { panic("an ordinary scene took over 5 seconds") }
+    })
+  })
+}
+
+fn send_until(end: MonotonicTime, cell: Int, capture: Capture) {
+  var number = 0
+  while Clock.monotonic() < end {
+    number += 1
+    status = upload(cell, number % 100, number, capture)
+    if status is not 202 | 429 { panic("the cell with the backlog got {status}") }
+    found = shown(cell, number % 100)
+    if status == 429 and found != Shown { scene: number, status: "refused" } {
+      panic("scene {number} got 429, and its bin is {found}")
+    }
+  }
+}
