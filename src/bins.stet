@@ -1,6 +1,8 @@
 // The routes. Any cell that's signed in may use any bin.
 import error
 import json { Json }
+import runtime
+import system
 import url
 import server/http { Accepted, Order, Reply, Request, Response, SignedIn }
 import server/updates
@@ -68,8 +70,10 @@ fn upload(
   // A bin never goes back, so this needs no change, which could be stopped for lack of memory.
   if database.state().newest_number(bin) is some(newest) and number < newest { fail stale(newest) }
 
+  memory_limit = runtime.read(:memory_limit) else system.no_limit
   database.write(request, cell, (state, tx) => {
-    match state.receive(bin, Waiting { cell: tx.user_id, received_at: tx.now, scene }) {
+    waiting = Waiting { cell: tx.user_id, received_at: tx.now, scene }
+    match state.receive(bin, waiting, memory_limit) {
       :accepted | :repeated => Accepted(Uploaded { bin, scene: number }).respond()
       :number_reused => fail error.conflict("another scene has that number", code: "number_reused")
       :stale(newest) => fail stale(newest)

@@ -56,8 +56,8 @@ pub const database = saved_state.Database<State>.new()
 pub type Receipt = accepted | repeated | number_reused | stale(SceneNumber) | backlog_full
 
 // Makes the uploaded scene the bin's newest, unless the bin has had a higher number, or has
-// accepted a scene with this one.
-pub fn State.receive(edit self, id: BinId, upload: Waiting) -> Receipt {
+// accepted a scene with this one. `memory_limit` is the server's, in bytes.
+pub fn State.receive(edit self, id: BinId, upload: Waiting, memory_limit: Int) -> Receipt {
   claim @bins.differs_only_at(old @bins, id)
   claim if result is :accepted {
     @bins.row(id) is some(:waiting(stored)) and identical(stored, upload)
@@ -72,7 +72,17 @@ pub fn State.receive(edit self, id: BinId, upload: Waiting) -> Receipt {
       or (old @bins).row(id) is some(:refused(number)) and number == upload.scene.number)
   claim if result is :accepted | :backlog_full {
     replaces_own = (old @bins).row(id) is some(:waiting(was)) and was.cell == upload.cell
-    (result is :backlog_full) == ((old self).backlog(upload.cell) >= 32 and not replaces_own)
+    replaced = if (old @bins).row(id) is some(was) { was.bytes_for(upload.cell) } else { 0 }
+    others = (old self).backlog_bytes(upload.cell) - replaced
+    is_over_share = others > 0 and 10 * (others + upload.scene.depths.size) > memory_limit
+    (result is :backlog_full)
+      == (is_over_share or (old self).backlog(upload.cell) >= 32 and not replaces_own)
+  }
+
+  // No upload leaves its cell with more than its share, unless that's all in this one scene.
+  claim if result is :accepted {
+    bytes = @backlog_bytes(upload.cell)
+    10 * bytes <= memory_limit or bytes == upload.scene.depths.size
   }
 
   // A cell is only told that its scene is stored already if the bin has that very scene.
@@ -139,6 +149,16 @@ pub fn State.waiting_bytes(self) -> Int {
 // How many of the cell's scenes are waiting.
 spec fn State.backlog(self, cell: Text) -> Int {
   @bins.rows_with(it => it.waiting_for, cell).size()
+}
+
+// What the cell's waiting scenes take.
+spec fn State.backlog_bytes(self, cell: Text) -> Int {
+  @bins.rows_with(it => it.waiting_for, cell).entry_list().sum(row => row.value.bytes_for(cell))
+}
+
+spec fn Bin.bytes_for(self, cell: Text) -> Int {
+  :waiting(waiting) = self else return 0
+  if waiting.cell == cell { waiting.scene.depths.size } else { 0 }
 }
 
 // A cell that's at its limit may still replace a scene of its own, which takes no extra place.

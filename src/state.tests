@@ -1,12 +1,16 @@
+import random
 import ./rankings { rank }
 import ./samples { empty_bin, scene_of, tiny }
+import ./scenes { Layout }
+
+const memory = 256 << 20
 
 fn sent_by(cell: Str, number: SceneNumber) -> Waiting {
   Waiting { cell, received_at: Moment.epoch(), scene: Frozen.of(empty_bin(number)) }
 }
 
 fn upload(edit state: State, id: BinId, number: SceneNumber) -> Receipt {
-  state.receive(id, sent_by("north", number))
+  state.receive(id, sent_by("north", number), memory)
 }
 
 fn waiting_bin(number: SceneNumber) -> Bin { :waiting(sent_by("north", number)) }
@@ -51,7 +55,7 @@ test "a change to any one pixel makes another scene, before or after the first i
 
   pixel = (each(0..5), each(0..5))
   other = scene_of(tiny, (row, column) => if (row, column) == pixel { 1.0009765625 } else { 1.0 })
-  expect state.receive("a", Waiting { ..sent_by("north", 1), scene: Frozen.of(other) })
+  expect state.receive("a", Waiting { ..sent_by("north", 1), scene: Frozen.of(other) }, memory)
     == :number_reused
   expect upload(edit state, "a", 1) == :repeated
 }
@@ -79,10 +83,38 @@ test "a refused bin doesn't count toward any cell's 32, and frees its older scen
   expect upload(edit state, "n0", 2) == :backlog_full
 }
 
+fn sized(cell: Str, number: SceneNumber, width: Int, height: Int) -> Waiting {
+  depths = List.filled(2 * width * height, u8(0))
+  scene = Scene.from_upload(number, Layout { ..tiny, width, height }, depths)
+    else panic("each pixel has a depth")
+  Waiting { cell, received_at: Moment.epoch(), scene: Frozen.of(scene) }
+}
+
+// The model has each waiting bin's cell and size. Scenes are few enough that the 32 plays no part.
+test "a cell is full just when its scenes would pass a tenth of the memory, and it has others" (
+  seed: Int,
+) {
+  var rng = random.new(seed), state = State {}, model = Map<Text, (Text, Int)>()
+  limit = 50 + rng.below(300)
+  for number in 0..40 {
+    (cell, id, width) = (["north", "south"][rng.below(2)], "bin{rng.below(6)}", 1 + rng.below(8))
+    _ = model.swap_remove(id)
+    others = model.values().filter(it => it.0 == cell).map(it => it.1)
+    receipt = state.receive(id, sized(cell, number, width, 1), limit)
+    if others.is_empty() or 10 * (others.sum() + 2 * width) <= limit {
+      expect receipt == :accepted
+      model[id] = (cell, 2 * width)
+    } else {
+      expect receipt == :backlog_full
+      state.refuse(id, number)
+    }
+  }
+}
+
 test "waiting scenes are listed oldest first, for all cells or for one" {
   var state = State {}
   for at, (cell, id) in [("north", "d"), ("south", "c"), ("north", "b"), ("north", "a")] {
-    _ = state.receive(id, Waiting { ..sent_by(cell, 1), received_at: Moment.from_ms(at) })
+    _ = state.receive(id, Waiting { ..sent_by(cell, 1), received_at: Moment.from_ms(at) }, memory)
   }
 
   expect state.finish("b", rank(empty_bin(1)))
