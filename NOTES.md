@@ -21,6 +21,7 @@
 14. Filling never changes a depth that the camera measured.
 15. A missing pixel that isn't filled makes every cup over it score 0.
 16. Under overload, each bin whose captures are at least three jobs' time apart keeps getting rankings.
+17. One cell's waiting scenes never take more than its share of the memory, unless there's only one, or they were accepted under another limit.
 
 ## Other rules
 - A new scene withdraws the old ranking at once. So a bin that's captured faster than it's scored has no ranking until the captures pause. Under overload, a ranking may be stored only just before the next capture withdraws it.
@@ -37,7 +38,7 @@
 - One token of under 16 bytes stops the server from starting, in either of the forms that `CELL_TOKENS` may have. The error doesn't name the cell, since a name and a token may have been swapped.
 - A cup lies on a surface if all of its pixels do, even where they're only joined by a way round that's outside the cup.
 - A margin that leaves no room for the cup gives an empty ranking, and not an error. Candidates that score 0 are listed if there's room.
-- A cell that has 32 scenes waiting may still replace one of its own.
+- A cell that has 32 scenes waiting may still replace one of its own. But if the new scene would put the cell over its share of the memory, it gets 429, which drops the one that it would have replaced.
 - A scene that's replaced before its turn is never scored. A restart forgets the bins' places, and lines them up by their waiting scenes' ages.
 - A job that hasn't stored its ranking about 10 seconds after it started is taken to have failed, and goes to the back of its cell's line. If it was only slow, the scene is scored twice, which changes no answer. The largest scene takes under a second, or up to about three with a floor, so that needs `WORKERS` to be several times the number of cores.
 - A job that has started isn't interrupted, so a cell may wait for other cells' running jobs. If there are more busy cells than workers, it also waits for a round of turns, which has one job for each busy cell. Turns count jobs, and not the time that they take, so a cell with the largest scenes gets about 25 times the scoring time of one at 640 × 480, and a floor makes a job several times as long.

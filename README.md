@@ -11,6 +11,7 @@ Picking cells upload depth scenes of bins. Background workers, which the cells s
 |-|-|-|
 | `CELL_TOKENS` | Each cell's `name:token`, with commas between. The server doesn't start if a token has under 16 bytes. A controller uses its cell's token | Required |
 | `WORKERS` | How many scenes are scored at once | One for each core |
+| `STET_MEMORY` | The memory limit, such as `512M` | The container's or the machine's |
 | `DATA` | The folder for stored data | `data` |
 | `HOST`, `PORT` | Where it listens | `127.0.0.1`, `8080` |
 | `HOSTS` | The domain names that it answers to | |
@@ -35,7 +36,7 @@ In another terminal, upload a 64 × 48 scene of a box on a bin's floor, fetch it
 | 400 | The query is wrong or has any other name, which the message gives, or the body doesn't have two bytes for each pixel (`wrong_size`) |
 | 409 | The bin has a newer scene (`stale_scene`), or another with this number (`number_reused`) |
 | 413 | The body is over 16 MiB, or over a quarter of the server's memory limit |
-| 429 | The cell has 32 scenes waiting already (`backlog_full`). See Refused scenes |
+| 429 | The cell has 32 scenes waiting already, or would pass its share of the memory (`backlog_full`). See Refused scenes |
 | 507 | The server's disk or memory is full. When memory is short, an upload may get 500 or 503 instead. See Refused scenes |
 
 **`GET /bins/BIN/ranking`** returns the bin's newest scene number and its candidates, best first. Rows and columns count from 0. Until that scene is scored, `status` is `scoring`, or `refused` if it was turned away, and the list is empty. A bin that has had no scene gets 404.
@@ -54,11 +55,13 @@ A `ranked` bin with no items is empty if `other` and `missing` are about 0. Othe
 
 ## Refused scenes
 
+**A cell's share is a tenth of the memory limit.** It's full if it has 32 scenes waiting, or if its waiting scenes and the new one would take more than that share, at two bytes a pixel. A scene counts as waiting until it's ranked. One that the new scene replaces doesn't count, and a cell with nothing else waiting is never full. So at 256M a cell may have 32 scenes of 640 × 480 waiting, or one of the largest, and at 512M three of the largest.
+
 A scene that's turned away for lack of room has still been received, and its bin's items have moved. So by the time that a cell gets 429, the scene's number is on disk as the bin's highest, even if the bin had no scene:
 
     {"bin":"A7","scene":7,"status":"refused","candidates":[]}
 
-The bin's older ranking or waiting scene is dropped, and lower numbers are stale. A refused bin doesn't count toward any cell's 32. Any cell may send the refused number again, and the first such upload that's accepted is that number's scene, whatever its pixels. One that's refused again changes nothing, and nor does an upload that gets 400, 401, 404, 409 or 413.
+The bin's older ranking or waiting scene is dropped, and lower numbers are stale. A refused bin doesn't count toward any cell's 32, or its share. Any cell may send the refused number again, and the first such upload that's accepted is that number's scene, whatever its pixels. One that's refused again changes nothing, and nor does an upload that gets 400, 401, 404, 409 or 413.
 
 An upload that gets 507, 503 or 500 for lack of memory or disk does the same to a bin that already exists, before the cell is told. That includes a scene that's too large to be read into the memory that's left. **But the bin stays as it was if not even the number can be saved:** when the disk takes no write at all, when the last of the memory is gone, or when the server is too busy to start on the request. The reply doesn't say which happened.
 

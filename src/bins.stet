@@ -1,8 +1,7 @@
 // The routes. Any cell that's signed in may use any bin.
 import error
 import json { Json }
-import runtime
-import system
+import settings
 import url
 import server/http { Accepted, Order, Reply, Request, Response, SignedIn }
 import server/updates
@@ -50,6 +49,8 @@ fn declared_layout(request: Request, declared: http.Later<Declared>) -> Layout {
   Layout { width, height, margin, cup_radius, floor_mm, fill_holes: fill_holes == "1" }
 }
 
+pub data MemoryLimit { bytes: Size }
+
 data Uploaded is Json { bin: Text, scene: SceneNumber }
 
 fn upload(
@@ -70,7 +71,7 @@ fn upload(
   // A bin never goes back, so this needs no change, which could be stopped for lack of memory.
   if database.state().newest_number(bin) is some(newest) and number < newest { fail stale(newest) }
 
-  memory_limit = runtime.read(:memory_limit) else system.no_limit
+  memory_limit = settings.Given<MemoryLimit>.get().bytes
   database.write(request, cell, (state, tx) => {
     waiting = Waiting { cell: tx.user_id, received_at: tx.now, scene }
     match state.receive(bin, waiting, memory_limit) {

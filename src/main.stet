@@ -5,6 +5,7 @@
 
 import cores
 import error
+import runtime
 import settings
 import system
 import server/auth
@@ -24,10 +25,16 @@ import ./workers
 
 // CELL_TOKENS lists the cells, as name:token pairs, and WORKERS is how many scenes are scored at
 // once. HOSTS lists the names that the server answers to, and DATA is the folder for its data.
-fn main() { serve(workers.rank_on_helper_thread) }
+fn main() {
+  memory_limit = runtime.read(:memory_limit) else system.no_limit
+  serve(memory_limit, workers.rank_on_helper_thread)
+}
 
-// `rank` is a parameter so that tests can make scoring take simulated time, or fail.
-pub fn serve(rank: concurrent fn(Frozen<Scene>) -> Ranking fails error.Error) {
+// These are parameters so that tests can set a limit, and make scoring take simulated time or fail.
+pub fn serve(
+  memory_limit: Size = system.no_limit,
+  rank: concurrent fn(Frozen<Scene>) -> Ranking fails error.Error,
+) {
   system.private_file_modes()  // so that this machine's other users can't read what it saves
   host = settings.host("HOST") else "127.0.0.1"
   port = settings.port("PORT") else 8080
@@ -38,6 +45,7 @@ pub fn serve(rank: concurrent fn(Frozen<Scene>) -> Ranking fails error.Error) {
   // Check the settings first, since opening the data may upgrade it, and that can't be undone.
   http_config.validate(host)
   with saved_state.Store = database.open(),
+      settings.Given = settings.give(bins.MemoryLimit { bytes: memory_limit }),
       refusals.ToSave = work_queue.new(refusals.queue_capacity),
       workers.Jobs = work_queue.new(workers.queue_capacity),
       workers.Queued = Turns.new(),

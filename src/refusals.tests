@@ -1,4 +1,5 @@
 // What a bin shows once the server has turned its newest scene away.
+import settings
 import tasks
 import server/scenarios { Reply, becomes_true, checkpoint, kill, start, wait }
 import ./clients { cell, cell_tokens, is_ranked, upload }
@@ -9,9 +10,10 @@ import ./scenes { Layout, Scene, SceneNumber }
 
 with scenarios
 
-// Every scene takes three seconds, so a backlog lasts.
+// Every scene takes three seconds, so a backlog lasts. A simulation has no memory limit, so
+// MEMORY stands in for it.
 fn main() {
-  serve(scene => {
+  serve(settings.int("MEMORY", 1, 1 << 40) else (256 << 20), scene => {
     _ = tasks.sleep(3s)
     rankings.rank(scene)
   })
@@ -127,5 +129,55 @@ test "a bin's first scene may be refused, and a higher number then works as ever
     expect_no_points("C", 3, "refused")
     expect upload(cell("east"), "C", flat(4)).status() == 202
     expect_flat_ranking("C", 4)
+  })
+}
+
+fn with_memory(bytes: Int, scenario: fn()) {
+  scenarios.run(
+    main,
+    settings: [cell_tokens + ",west:west-0123456789abcdef", "MEMORY={bytes}"],
+    scenario,
+  )
+}
+
+const flat_bytes = 2 * 64 * 48
+
+test "a cell that would pass its share of the memory gets 429, and other cells don't" {
+  with_memory(10 * 2 * flat_bytes, () => {
+    east = cell("east")
+    expect upload(east, "A", flat(5)).status() == 202
+    expect_flat_ranking("A", 5)
+
+    replies = tasks.map_index(4, i => upload(east, "filler{i}", flat(1)))
+    expect replies.map(reply => Int(reply.status())).sorted() == [202, 202, 429, 429]
+    refusal = upload(east, "A", empty_bin(7))
+    expect_error(refusal, 429, "backlog_full")
+    expect refusal.header("retry-after") == "1"
+    expect_no_points("A", 7, "refused")
+    expect_error(upload(cell("west"), "A", flat(6)), 409, "stale_scene")
+    expect upload(cell("west"), "A", flat(7)).status() == 202
+  })
+}
+
+test "a cell's only waiting scene may be over its share, and be repeated or replaced" {
+  with_memory(flat_bytes, () => {
+    for number in [1, 1, 2] {
+      expect upload(cell("east"), "A", flat(number)).status() == 202
+    }
+
+    expect_error(upload(cell("east"), "B", empty_bin(1)), 429, "backlog_full")
+    expect_flat_ranking("A", 2)
+  })
+}
+
+test "scenes that were accepted under a higher limit are all ranked, and may be repeated" {
+  with_memory(1 << 30, () => {
+    bins = ["A", "B", "C"]
+    for bin in bins { expect upload(cell("east"), bin, flat(1)).status() == 202 }
+    kill()
+    start(["MEMORY={flat_bytes}"])
+    expect_error(upload(cell("east"), "D", flat(1)), 429, "backlog_full")
+    expect upload(cell("east"), "A", flat(1)).status() == 202
+    for bin in bins { expect_flat_ranking(bin, 1) }
   })
 }

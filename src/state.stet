@@ -7,6 +7,10 @@ import ./scenes { Digest, Scene, SceneNumber }
 // Waiting scenes are in memory, so one cell mustn't be able to fill it.
 pub const max_waiting_per_cell = 32
 
+// A cell's waiting scenes may take one of these. It's small because saving a scene takes several
+// times its size, and the server turns work away once three quarters of the memory is in use.
+const memory_shares = 10
+
 pub type BinId = Text where 1 <= it.size <= 200
 
 // A bin holds its newest scene or that scene's ranking, and never both. So a new scene withdraws
@@ -41,7 +45,7 @@ BinIndexes is store.Indexes<Text, Bin> {
   fn add_keys(edit self, _id: Text, bin: Bin) {
     :waiting(waiting) = bin else return
     @waiting_since.add(waiting.received_at)
-    @waiting_for.add(waiting.cell)
+    @waiting_for.add_amount(waiting.cell, waiting.scene.depths.size)
   }
 }
 
@@ -57,7 +61,7 @@ pub type Receipt = accepted | repeated | number_reused | stale(SceneNumber) | ba
 
 // Makes the uploaded scene the bin's newest, unless the bin has had a higher number, or has
 // accepted a scene with this one. `memory_limit` is the server's, in bytes.
-pub fn State.receive(edit self, id: BinId, upload: Waiting, memory_limit: Int) -> Receipt {
+pub fn State.receive(edit self, id: BinId, upload: Waiting, memory_limit: Size) -> Receipt {
   claim @bins.differs_only_at(old @bins, id)
   claim if result is :accepted {
     @bins.row(id) is some(:waiting(stored)) and identical(stored, upload)
@@ -74,13 +78,14 @@ pub fn State.receive(edit self, id: BinId, upload: Waiting, memory_limit: Int) -
     replaces_own = (old @bins).row(id) is some(:waiting(was)) and was.cell == upload.cell
     replaced = if (old @bins).row(id) is some(was) { was.bytes_for(upload.cell) } else { 0 }
     others = (old self).backlog_bytes(upload.cell) - replaced
-    is_over_share = others > 0 and 10 * (others + upload.scene.depths.size) > memory_limit
+    is_over_share = others != 0 and 10 * (others + upload.scene.depths.size) > memory_limit
     (result is :backlog_full)
       == (is_over_share or (old self).backlog(upload.cell) >= 32 and not replaces_own)
   }
 
-  // No upload leaves its cell with more than its share, unless that's all in this one scene.
-  claim if result is :accepted {
+  // No upload leaves its cell with more than its share, unless that's all in this one scene. The
+  // prover doesn't follow an index's total through a `put`.
+  tested claim if result is :accepted {
     bytes = @backlog_bytes(upload.cell)
     10 * bytes <= memory_limit or bytes == upload.scene.depths.size
   }
@@ -107,6 +112,7 @@ pub fn State.receive(edit self, id: BinId, upload: Waiting, memory_limit: Int) -
   }
 
   if not @has_room(id, upload.cell) { return :backlog_full }
+  if not @fits_share(id, upload, memory_limit) { return :backlog_full }
   @bins.put(id, :waiting(upload))
   :accepted
 }
@@ -152,9 +158,7 @@ spec fn State.backlog(self, cell: Text) -> Int {
 }
 
 // What the cell's waiting scenes take.
-spec fn State.backlog_bytes(self, cell: Text) -> Int {
-  @bins.rows_with(it => it.waiting_for, cell).entry_list().sum(row => row.value.bytes_for(cell))
-}
+spec fn State.backlog_bytes(self, cell: Text) -> Int { @bins.sum_by(it => it.waiting_for, cell) }
 
 spec fn Bin.bytes_for(self, cell: Text) -> Int {
   :waiting(waiting) = self else return 0
@@ -165,6 +169,16 @@ spec fn Bin.bytes_for(self, cell: Text) -> Int {
 fn State.has_room(self, id: Str, cell: Str) -> Bool {
   replaces_own = @bins.get(id) is some(:waiting(waiting)) and waiting.cell == cell
   replaces_own or @bins.count_by(it => it.waiting_for, cell) < max_waiting_per_cell
+}
+
+// A cell with nothing else waiting can always send a scene, however large.
+fn State.fits_share(self, id: Str, upload: Waiting, memory_limit: Size) -> Bool {
+  var others: Int = @bins.sum_by(it => it.waiting_for, upload.cell)
+  if @bins.get(id) is some(:waiting(replaced)) and replaced.cell == upload.cell {
+    others -= replaced.scene.depths.size
+  }
+
+  others == 0 or others + upload.scene.depths.size <= memory_limit / memory_shares
 }
 
 pub data Job { cell: Text, bin: Text, scene_number: SceneNumber }

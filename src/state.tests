@@ -90,6 +90,20 @@ fn sized(cell: Str, number: SceneNumber, width: Int, height: Int) -> Waiting {
   Waiting { cell, received_at: Moment.epoch(), scene: Frozen.of(scene) }
 }
 
+test "at 256M, a cell may have 32 scenes of 640 × 480 waiting, or one of the largest" {
+  set_time_limit(120s)
+  var state = State {}
+  ordinary = sized("north", 1, 640, 480)
+  for i in 0..32 { expect state.receive("n{i}", ordinary, memory) == :accepted }
+  expect state.receive("n32", ordinary, memory) == :backlog_full
+
+  largest = sized("south", 1, 4096, 2048)
+  expect state.receive("s", largest, memory) == :accepted
+  expect state.receive("s", largest, memory) == :repeated
+  expect state.receive("s", sized("south", 2, 4096, 2048), memory) == :accepted
+  expect state.receive("t", largest, memory) == :backlog_full
+}
+
 // The model has each waiting bin's cell and size. Scenes are few enough that the 32 plays no part.
 test "a cell is full just when its scenes would pass a tenth of the memory, and it has others" (
   seed: Int,

@@ -189,6 +189,7 @@ fn fill_with_large_scenes(api: web.Client, has_floor: Bool) {
     status = api.send(path, request).status() else panic("an upload got no answer")
     match status {
       202 => accepted.push(bin)
+      429 if bin > 0 => expect_bin(api, bin, 1, "refused")  // One fills the cell's share.
       500 | 503 | 507 => {}  // NOTES.md allows each of these for a large scene that doesn't fit.
       else => panic("an upload got {status}")
     }

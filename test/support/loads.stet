@@ -152,3 +152,15 @@ fn send_until(end: MonotonicTime, cell: Int, capture: Capture) {
     }
   }
 }
+
+pub fn repeat_and_replace_a_huge_scene(memory: Setting) {
+  capture = huge()
+  with_server(memory, "repeated", () => {
+    for number in [1, 1, 2] {
+      if upload(0, 0, number, capture) != 202 { panic("a cell's only scene wasn't accepted") }
+    }
+
+    expect_ranked(0, 0, 1m)
+    if shown(0, 0).scene != 2 { panic("the bin wasn't ranked at the later number") }
+  })
+}
