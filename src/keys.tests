@@ -1,0 +1,30 @@
+// Scene numbers already make repeats harmless, so an Idempotency-Key header means nothing here.
+import server/scenarios { becomes_true }
+import ./clients { cell, cell_tokens, is_ranked, upload }
+import ./main
+import ./samples { scene_of }
+import ./scenes { Layout, Scene, SceneNumber }
+
+with scenarios
+
+fn flat(number: SceneNumber, meters: F64 = 1.0) -> Scene {
+  scene_of(Layout { width: 20, height: 20, margin: 0, cup_radius: 4 }, number, (_, _) => meters)
+}
+
+test "an idempotency key doesn't overrule the scene number" {
+  scenarios.run(main.main, settings: [cell_tokens], () => {
+    keyed = cell("north").with_header("idempotency-key", "k1")
+    for (bin, number) in [("A", 5), ("A", 7), ("B", 1)] {
+      expect upload(keyed, bin, flat(number)).status() == 202
+    }
+
+    expect becomes_true(1s, () => is_ranked("A", 7))
+    expect upload(keyed, "A", flat(7)).status() == 202
+    for (scene, code) in [(flat(5), "stale_scene"), (flat(7, meters: 2.0), "number_reused")] {
+      reply = upload(keyed, "A", scene)
+      expect reply.status() == 409 and reply.text_at("error") == code
+    }
+
+    expect upload(cell("north").with_header("idempotency-key", ""), "A", flat(8)).status() == 202
+  })
+}
