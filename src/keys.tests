@@ -1,5 +1,6 @@
 // Scene numbers already make repeats harmless, so an Idempotency-Key header means nothing here.
-import server/scenarios { becomes_true }
+import random
+import server/scenarios { becomes_true, wait }
 import ./clients { cell, cell_tokens, is_ranked, upload }
 import ./main
 import ./samples { scene_of }
@@ -26,5 +27,25 @@ test "an idempotency key doesn't overrule the scene number" {
     }
 
     expect upload(cell("north").with_header("idempotency-key", ""), "A", flat(8)).status() == 202
+  })
+}
+
+// Twin bins get the same uploads, but only one's have keys.
+test "an upload has the same reply and effect with any idempotency key as with none" (seed: Int) {
+  var rng = random.new(seed)
+  keys: List<Text> = ["k1", "k1", "k2", "", "\"k1\"", "a b, c", "é", "x".repeat(2000)]
+  scenarios.run(main.main, settings: [cell_tokens], () => {
+    for step in 0..6 {
+      sender = cell(["north", "south"][rng.below(2)])
+      scene = flat(step / 2 + rng.below(2), meters: F64(1 + rng.below(2)))
+      plain = upload(sender, "plain", scene)
+      keyed =
+        upload(sender.with_header("idempotency-key", keys[rng.below(keys.size)]), "keyed", scene)
+      expect keyed.status() == plain.status() and keyed.body.replace("keyed", "plain") == plain.body
+
+      wait(100ms)
+      expect sender.get("/bins/keyed/ranking").body.replace("keyed", "plain")
+        == sender.get("/bins/plain/ranking").body
+    }
   })
 }
