@@ -30,7 +30,7 @@
 - Depths are in meters, and the weights are those in README.md. They haven't been tuned on a real cell.
 - A 5xx counts as a refusal for lack of room unless it's known to be something else. So an upload changes nothing if it's cut off, by its cell or by a shutdown, or if the store reports a disk error other than a full disk. If the body wasn't read, the upload counts as well formed when its token, path, query and `Content-Length` are right. One that's sent in chunks is taken to have the right length.
 - Memory counts as staying full once a refusal's number couldn't be saved for 30 seconds, or 5 seconds into a shutdown. For a bin that has had no scene, it also does if what's stored takes 70% of the limit, not counting waiting scenes.
-- A 429 is only sent once its number is on disk. If that can't be saved, as for a new bin when memory is full, the cell gets 507 or another 5xx instead. The 429 for too many idempotency keys refuses its scene in the same way as `backlog_full`.
+- A 429 is only sent once its number is on disk. If that can't be saved, as for a new bin when memory is full, the cell gets 507 or another 5xx instead.
 - A bin's id has 1 to 200 bytes and no slash, and a scene number is from 0 to 2^53 − 1. Others get 404, except that `.`, `..`, an encoded slash, a control character, invalid UTF-8 or a `;` that isn't encoded gets 400. A scene's sides are 1 to 4,096 pixels, and its margin is at most 4,096.
 - In an upload's query, capitals make a different name. If it has several unknown names, the 400 gives the first, ahead of any missing or bad value. The other routes ignore their queries.
 - `floor_mm=` with no value gets 400, and isn't taken as no floor.

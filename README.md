@@ -28,7 +28,7 @@ In another terminal, upload a 64 × 48 scene of a box on a bin's floor, fetch it
 
 ## Routes
 
-**`PUT /bins/BIN/scenes/NUMBER?width=W&height=H&margin=M&cup_radius=R&floor_mm=F&fill_holes=1`** uploads a scene. The body is W × H little-endian 16-bit floats, row by row, each a distance in meters from a camera above the bin. Zero, negative numbers, infinities and NaNs are missing depths. The margin is the border that holds the walls, and `cup_radius` is the suction cup's, from 2 to 64, or 4 if it's left out. Both are in pixels. `floor_mm` is optional, and is needed for Items, below. It's a whole number from 1 to 100,000, and changes nothing in the ranking. `fill_holes` is `0` or `1`, or `0` if it's left out. See Filling holes.
+**`PUT /bins/BIN/scenes/NUMBER?width=W&height=H&margin=M&cup_radius=R&floor_mm=F&fill_holes=1`** uploads a scene. The body is W × H little-endian 16-bit floats, row by row, each a distance in meters from a camera above the bin. Zero, negative numbers, infinities and NaNs are missing depths. The margin is the border that holds the walls, and `cup_radius` is the suction cup's, from 2 to 64, or 4 if it's left out. Both are in pixels. `floor_mm` is optional, and is needed for Items, below. It's a whole number from 1 to 100,000, and changes nothing in the ranking. `fill_holes` is `0` or `1`, or `0` if it's left out. See Filling holes. An `Idempotency-Key` header is ignored.
 
 | Status | Meaning |
 |-|-|
@@ -138,8 +138,6 @@ The option works with or without `floor_mm`. It's part of the scene, as the marg
 The first two are also checked at each save.
 
 **It isn't proved that a change gets saved.** When memory or disk is short, an upload may be turned away, and a ranking may have to wait. That a refusal is recorded before the cell is told is only tested, and after a 5xx it sometimes isn't recorded at all (see REVIEWS.md). The bin then keeps its older points.
-
-The proofs also leave out an upload with the same `Idempotency-Key` header as one that its cell had accepted. It gets the first reply again if it's the same request, and 409 `key_reused` if it isn't, whatever its number.
 
 These are only tested too:
 - A job scores its own bin's scene, and a route reads the bin that was asked for.

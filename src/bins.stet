@@ -83,7 +83,7 @@ fn upload(
     }
   }) catch e {
     // A write that's refused saves nothing, so this takes a change of its own. If that fails, the
-    // cell gets its error and not the 429. The store has a 429 too, for too many idempotency keys.
+    // cell gets its error and not the 429.
     if e.status == 429 { refusals.save(bin, number) }
     fail e
   }

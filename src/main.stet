@@ -42,9 +42,12 @@ pub fn serve(
   worker_count = settings.int("WORKERS", 1, 1024) else cores.count()
   http_config = http.Config { max_body: 65_536, logged_params: ["bin", "number"] }
 
+  // Scene numbers make repeats harmless, so this has the store ignore the Idempotency-Key header.
+  store_options = saved_state.Options { idempotency_key_ttl: 0s }
+
   // Check the settings first, since opening the data may upgrade it, and that can't be undone.
   http_config.validate(host)
-  with saved_state.Store = database.open(),
+  with saved_state.Store = database.open(store_options),
       settings.Given = settings.give(bins.MemoryLimit { bytes: memory_limit }),
       refusals.ToSave = work_queue.new(refusals.queue_capacity),
       workers.Jobs = work_queue.new(workers.queue_capacity),
