@@ -138,6 +138,7 @@ fn height_above_neighbors(scene: Scene, row: Int, column: Int, depth: Micrometer
   }
 
   radius = scene.layout.cup_radius
+  is_near_wall = scene.layout.clearance(row, column) < 8 * radius  // Most points aren't.
   var total = 0, count = 0
 
   // These start at the point itself, which a stray has to beat too.
@@ -162,7 +163,7 @@ fn height_above_neighbors(scene: Scene, row: Int, column: Int, depth: Micrometer
     }
 
     (other_row, other_column) = (row + down * radius, column + right * radius)
-    if scene.layout.clearance(other_row, other_column) < 0 { continue }
+    if is_near_wall and scene.layout.clearance(other_row, other_column) < 0 { continue }
     other = scene.depth_at(other_row, other_column) else continue
     drop = other - depth  // What's lower in the bin is farther from the camera.
     total += drop
@@ -177,6 +178,12 @@ fn height_above_neighbors(scene: Scene, row: Int, column: Int, depth: Micrometer
     }
   }
 
+  prove if next_deepest > 0 {
+    stated.neighbor(scene, row, column, depth, deepest_at).0 > 0
+      and stated.neighbor(scene, row, column, depth, next_at).0 > 0
+  }
+
+  prove if count > 1 and total < 20_000 { share(total / count, best_height) * count < 1000 }
   if count > 1 and deepest - next_deepest >= stray_gap {
     total -= deepest
     count -= 1
