@@ -1,13 +1,12 @@
 # Notes
 
 ## Open questions
-- **May a filled pixel itself be a candidate or a pick?** It isn't, today. SPEC.md and rule 3 say that no candidate lies on a pixel with missing depth, and the ticket for `fill_holes` doesn't lift that, nor does any of its cases fill a point that's tried. So a cup may cover filled pixels, but is only centered on a measured one. The cost is that an item with room for just one cup isn't listed if the camera drops that very pixel. The alternative is to reword rule 3, and try filled points too.
 - **When cells far outnumber the workers, should a bin's rankings outrank equal turns?** They don't, today. With more than two busy cells for each worker, a round of turns can take as long as the gap between a bin's captures. If the two keep in step, every one of its cell's turns may come just before that bin's next capture, and no order of the cell's own scenes helps. The bin then goes unranked until they drift apart, despite rule 16. The alternative is to score its new scene straight after a wasted job, which would make other cells wait up to twice as long.
 
 ## Rules that must always hold
 1. A bin's ranking always comes from the highest scene number received for that bin, whether that scene was accepted or refused. A stale job never replaces a newer ranking.
 2. A ranking is sorted by score, highest first, and then by row and by column.
-3. No candidate lies on a pixel with missing depth, even one that's filled, or inside the border margin.
+3. No candidate or pick lies on a pixel with missing depth, even one that's filled, or inside the border margin.
 4. Every score lies between 0 and 1000.
 5. An accepted scene gets its ranking, and its items if it has a floor, even after a crash and however busy any cell stays, unless a newer scene is received first.
 6. One cell's backlog doesn't hold up the other cells, or get it more turns than they have.

@@ -57,13 +57,15 @@ A `ranked` bin with no items is empty if `other` and `missing` are about 0. Othe
 
 **A cell's share is a tenth of the memory limit.** It's full if it has 32 scenes waiting, or if its waiting scenes and the new one would take more than that share, at two bytes a pixel. A scene counts as waiting until it's ranked. One that the new scene replaces doesn't count, and a cell with nothing else waiting is never full. So at 256M a cell may have 32 scenes of 640 × 480 waiting, or one of the largest, and at 512M three of the largest.
 
+The share only covers waiting scenes. One that's being saved takes about five times its size, and one that's replaced while it's scored stays in memory until its job ends. So at 256M, several cells that send the largest scenes at once, or one that keeps replacing them, can still get another cell's upload a 5xx.
+
 A scene that's turned away for lack of room has still been received, and its bin's items have moved. So by the time that a cell gets 429, the scene's number is on disk as the bin's highest, even if the bin had no scene:
 
     {"bin":"A7","scene":7,"status":"refused","candidates":[]}
 
 The bin's older ranking or waiting scene is dropped, and lower numbers are stale. A refused bin doesn't count toward any cell's 32, or its share. Any cell may send the refused number again, and the first such upload that's accepted is that number's scene, whatever its pixels. One that's refused again changes nothing, and nor does an upload that gets 400, 401, 404, 409 or 413.
 
-An upload that gets 507, 503 or 500 for lack of memory or disk does the same to a bin that already exists, before the cell is told. That includes a scene that's too large to be read into the memory that's left. **But the bin stays as it was if not even the number can be saved:** when the disk takes no write at all, when the last of the memory is gone, or when the server is too busy to start on the request. The reply doesn't say which happened.
+An upload that gets 507, 503 or 500 for lack of memory or disk does the same, before the cell is told. That includes a scene that's too large to be read into the memory that's left. If other uploads or jobs hold the memory for the moment, the reply waits until the number is saved. **But the bin stays as it was if not even the number can be saved:** when the disk can't take it, when the memory stays full, or when the server is too busy to start on the request. And an upload that gets 500 may have been accepted just before it was stopped. The reply doesn't say which happened.
 
 So after a 5xx, or no reply, the cell should send the scene again, and its controller should only use points whose `scene` is at least the number of the bin's latest capture.
 
@@ -130,25 +132,27 @@ The option works with or without `floor_mm`. It's part of the scene, as the marg
 - A bin is never forgotten, and never goes back to a lower number. Its ranking always has the highest number that was saved for it.
 - An accepted scene is never marked as refused, and no cell has more than 32 scenes waiting.
 - A finished job's ranking is kept if the bin is still waiting for that number, and is thrown away otherwise.
-- A scene with a higher number, or with the bin's refused one, is accepted unless it would be its cell's 33rd. One with a lower number is stale. One with an accepted scene's number is a repeat exactly when the two have the same hash.
+- A scene with a higher number, or with the bin's refused one, is accepted unless it would be its cell's 33rd, or would take a cell that has others waiting past a tenth of the memory limit. Then it's always turned away. That goes by the store's total for the cell. One with a lower number is stale. One with an accepted scene's number is a repeat exactly when the two have the same hash.
 - Recording a refusal leaves the bin with just that number if it's the highest yet, and otherwise changes nothing. It never changes another bin.
 - A reply from the ranking route has all of the stored points, in their order. It has none if the scene is waiting or was refused, and its status says which.
 - A reply from the items route has the ranking's scene number, and all of the items and counts that were stored with it. If there are none, its status says why.
 
 The first two are also checked at each save.
 
-**It isn't proved that a change gets saved.** When memory or disk is short, an upload may be turned away, and a ranking may have to wait. That a refusal is recorded before the cell is told is only tested, and after a 5xx it sometimes isn't recorded at all (see REVIEWS.md). The bin then keeps its older points.
+**It isn't proved that a change gets saved.** When memory or disk is short, an upload may be turned away, and a ranking may have to wait. That a refusal is recorded before the cell is told is only tested.
 
 These are only tested too:
 - A job scores its own bin's scene, and a route reads the bin that was asked for.
 - Different scenes have different hashes.
-- Each waiting scene counts toward its own cell's 32.
+- Each waiting scene counts toward its own cell's 32, and adds its size to that cell's total.
+- The upload route is given the real memory limit, and its early answer to a stale scene follows the same rule.
 
 **Proved about scoring,** for every scene:
 - A ranking has the number of the scene that was scored, and is sorted by score, highest first, then by row and by column.
 - It holds the best 256 of the tried points in that order, or all of them if there are fewer. It has no other point, and none twice.
 - No candidate lies on a missing depth, even one that's filled, or inside the margin, and every score is from 0 to 1000.
 - Each score follows the rule under Scores. If it's above 0, every pixel under the cup has a measured or filled depth that's less than 10 mm from the point's.
+- If a point has N neighbors that count or are strays, N is at least 2, and only one is deeper than the point, its height is under 1000 / N, however deep that one is.
 - Scoring and finding items both end, and don't panic, unless memory runs out.
 
 **Proved about items,** for every scene:
@@ -169,22 +173,29 @@ The speed of scenes without the option was only measured by hand.
 
 The proofs about scoring, items and filling start from depths in micrometers. Turning a 16-bit float into micrometers is only tested, though on all 65,536 patterns.
 
-**Proved about a cell's turn with a worker:** if any of its waiting scenes is due, the turn picks one that has been due longest. A scene is due from its cell's first turn after it arrives, and is due again 10 seconds after it's picked, in case the job failed. The rest is only tested: that the oldest of several new scenes goes first, that the list of waiting scenes and their times are kept right, and that the cells take turns fairly.
+**Proved about a cell's turn with a worker:** if any of its waiting scenes is due, the turn picks one that has been due longest, and the other bins keep their places. The bin that's picked keeps its place at its first turn, and goes to the back at its second. A scene is due from when its bin joined the line, and is due again 10 seconds after it's picked, in case the job failed. The rest is only tested: how ties go, that a ranked bin leaves the line, that the list of waiting scenes and their times are kept right, and that the cells take turns fairly.
 
 **Only tested:**
 - Reading requests and writing JSON, and refusing callers without a token.
 - Each bin shows its own newest scene's ranking and items, through random histories of uploads, refusals, crashes and power losses.
 - After a 429, a bin never shows an older scene, whatever fails and whichever uploads race with it.
 - The built server, with its memory full of ranked bins, marks a bin as refused for scenes from 8 KB to 16 MiB, sent alone or four at once. A disk that fills as a scene is written does the same in a simulation.
+- With up to eight cells competing for the built server's memory, every reply leaves its bin at that scene's number, whether or not the bin is new, and a late scene gets 409.
+- An upload has the same reply and effect with an `Idempotency-Key` header as without one.
+- Under overload, each bin whose captures are at least three jobs' time apart keeps getting rankings, even beside bins that are captured too fast to rank. That's tried with one or two cells, and up to four workers.
+- Scenes that were accepted under a higher memory limit are all ranked.
 - An upload with an unknown name in its query gets 400, which names it.
 - The server doesn't start with a token of under 16 bytes, and then neither shows it nor writes to its data.
 - Data from before `floor_mm` or `fill_holes` opens, its scenes don't have those options, and they can be sent again.
 - `fill_holes` is read from the query and kept through a crash, and any value but `0` or `1` gets 400.
 - A number can't be reused with another pixel, margin, cup radius, floor, `fill_holes` or shape.
 - An accepted scene gets its ranking through crashes, power losses, a full disk and failed jobs. A failed job is tried again however busy its cell is.
-- Other cells' backlogs don't hold up a cell's scene for more than a round. That's tried with up to four cells, one to four workers, slow and quick scenes, and a cell that keeps replacing its scene. It isn't tried with memory short, where one cell's backlog can delay another's uploads or get them turned away.
+- Other cells' backlogs don't hold up a cell's scene for more than a round. That's tried with up to four cells, one to four workers, slow and quick scenes, and a cell that keeps replacing its scene.
+- At 256M and 512M, a cell that keeps sending the largest scenes to 100 bins gets only 202 or 429, and another's 640 × 480 scenes are all ranked within 5 seconds.
 - Busy cells whose scenes take equally long get equal turns, however many scenes each sends.
 - Controllers are told of changes, and a cell is held to 100 streams.
 - A body over 16 MiB gets 413, and an upload gets 507 when the disk is full or bins have filled the memory.
 - Scoring takes at most 128 KB beyond the scene itself, and finding items at most half a byte more for each pixel. Filling holes adds nothing to those limits. The built server ranks the largest scene, with or without a floor, even when there was only just room to accept it.
 - The built server finds the items of the largest scene when it's one winding surface, eight million specks, 230,000 boxes or four million holes to fill.
+
+The longest of the tests of memory are in slow/busy_memory.stet, which `stet test --scripts` doesn't run.

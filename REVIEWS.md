@@ -1,4 +1,5 @@
 # Reviews
+Each describes the commit that it names. README.md and NOTES.md say what holds today.
 
 ## 2027-01-07, second review, at 1b265a1
 No new bug was found. The code hasn't changed since the first review, below, so its bug is still open. Everything here was seen in the built server, on four cores.
