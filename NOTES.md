@@ -1,26 +1,18 @@
 # Notes
 
-## Open questions
-- **When cells far outnumber the workers, should a bin's rankings outrank equal turns?** They don't, today. With more than two busy cells for each worker, a round of turns can take as long as the gap between a bin's captures. If the two keep in step, every one of its cell's turns may come just before that bin's next capture, and no order of the cell's own scenes helps. The bin then goes unranked until they drift apart, despite rule 16. The alternative is to score its new scene straight after a wasted job, which would make other cells wait up to twice as long.
-
 ## Rules that must always hold
-1. A bin's ranking always comes from the highest scene number received for that bin, whether that scene was accepted or refused. A stale job never replaces a newer ranking.
+1. A bin's ranking and its items always come from the highest scene number received for that bin, whether that scene was accepted or refused, and even after a crash. So a stale job never replaces a newer ranking, and once a cell has been told that there was no room for a scene, its bin never shows an older one. The one exception is a 5xx when the disk, or memory that stays full, can't take even the number.
 2. A ranking is sorted by score, highest first, and then by row and by column.
 3. No candidate or pick lies on a pixel with missing depth, even one that's filled, or inside the border margin.
 4. Every score lies between 0 and 1000.
-5. An accepted scene gets its ranking, and its items if it has a floor, even after a crash and however busy any cell stays, unless a newer scene is received first.
+5. An accepted scene gets its ranking, and its items if it has a floor, even after a crash and however busy any cell stays, unless a newer scene is received first. Refusing a scene with the same number or a lower one never takes away its ranking, or its bin's place in line.
 6. One cell's backlog doesn't hold up the other cells, or get it more turns than they have.
-7. A controller that's listening is told when its bin's number or status changes.
-8. Once a cell has been told that there was no room for a scene, that bin never again shows points from an older one, even after a crash. The one exception is a 5xx when the disk, or memory that stays full, can't take even the number.
-9. A refusal never takes away the ranking, or the place in line, of a scene with the same number or a higher one.
+7. Under overload, each bin whose captures are at least three jobs' time apart keeps getting rankings, so long as there are at most two busy cells for each worker. Past that, cells keep their equal turns, and such a bin may miss many rounds.
+8. One cell's waiting scenes never take more than its share of the memory, unless there's only one, or they were accepted under another limit.
+9. A controller that's listening is told when its bin's number or status changes.
 10. A pick's whole cup lies on its own item, never on the floor or across two surfaces, and no item is listed twice.
 11. The listed items' areas and the three counts in `rest` add up to exactly the number of pixels clear of the margin.
-12. A bin's items always come from the same scene as its ranking: the highest number received.
-13. Without `fill_holes=1`, no pixel is filled, and a scene is scored no slower for the option being there.
-14. Filling never changes a depth that the camera measured.
-15. A missing pixel that isn't filled makes every cup over it score 0.
-16. Under overload, each bin whose captures are at least three jobs' time apart keeps getting rankings.
-17. One cell's waiting scenes never take more than its share of the memory, unless there's only one, or they were accepted under another limit.
+12. Filling never changes a depth that the camera measured, and a missing pixel that isn't filled makes every cup over it score 0.
 
 ## Other rules
 - A new scene withdraws the old ranking at once. So a bin that's captured faster than it's scored has no ranking until the captures pause. Under overload, a ranking may be stored only just before the next capture withdraws it.

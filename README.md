@@ -73,7 +73,7 @@ So after a 5xx, or no reply, the cell should send the scene again, and its contr
 
 Busy cells get equal turns with the workers, and each cell's bins wait in a line for those turns. **A bin keeps its place in line, whatever new scenes it gets, until it's ranked or has had two turns.** Then it goes to the back.
 
-A turn scores the bin's newest scene. If another arrives meanwhile, the result is thrown away, and the second turn starts on a scene that's still fresh. So a cell that sends more than can be scored has some scenes skipped, but each bin whose captures are at least three jobs' time apart keeps getting rankings. With more than two busy cells for each worker, such a bin can still miss many rounds (see the open question in NOTES.md).
+A turn scores the bin's newest scene. If another arrives meanwhile, the result is thrown away, and the second turn starts on a scene that's still fresh. So a cell that sends more than can be scored has some scenes skipped, but each bin whose captures are at least three jobs' time apart keeps getting rankings, so long as there are at most two busy cells for each worker. Past that, cells still get equal turns, and a bin whose captures fall into step with its cell's turns can miss many rounds.
 
 ## Scores
 
