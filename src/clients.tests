@@ -2,9 +2,6 @@
 import server/scenarios { Reply, TestClient, as_user }
 import ./scenes { Layout, Scene }
 
-pub const cell_tokens = "CELL_TOKENS=north:[REDACTED],south:south-0123456789abcdef,"
-  + "east:east-0123456789abcdef,dock:dock-0123456789abcdef"
-
 pub fn cell(name: Str) -> TestClient {
   as_user(name).with_header("authorization", "Bearer {name}-0123456789abcdef")
 }

@@ -1,24 +1,12 @@
 // What the routes show for scenes that are uploaded with and without `fill_holes`.
-import tasks
 import server/scenarios { Reply, becomes_true, kill, start }
-import ./clients { cell, cell_tokens, is_ranked, upload }
-import ./main { serve }
+import ./clients { cell, is_ranked, upload }
 import ./plain
-import ./rankings
 import ./samples { Block, big, bin_with, filling, hole, usual }
 import ./scenes { Layout, Scene, SceneNumber }
+import ./servers { with_slow_jobs }
 
 with scenarios
-
-// Every scene takes a second, so the server can be killed while one waits.
-fn main() {
-  serve(scene => {
-    _ = tasks.sleep(1s)
-    rankings.rank(scene)
-  })
-}
-
-fn with_server(scenario: fn()) { scenarios.run(main, settings: [cell_tokens], scenario) }
 
 fn fetch(route: Str, bin: Str = "H") -> Reply { cell("south").get("/bins/{bin}/{route}") }
 
@@ -65,7 +53,7 @@ fn expect_whole_box() {
 }
 
 test "one dropped pixel changes nothing with fill_holes, with or without a floor" {
-  with_server(() => {
+  with_slow_jobs(1s, () => {
     rank_in_h(box_with([], 1))
     expect_whole_box()
     rank_in_h(box_with([hole(15, 19)], 2))
@@ -80,7 +68,7 @@ test "one dropped pixel changes nothing with fill_holes, with or without a floor
 }
 
 test "two missing pixels stay if they share a side, and are filled if they meet at a corner" {
-  with_server(() => {
+  with_slow_jobs(1s, () => {
     rank_in_h(box_with([hole(15, 18), hole(15, 19)], 5))
     expect_box(column: 24, area: 423, rest: (2215, 2, 0))
     rank_in_h(box_with([hole(15, 19), (14, 14, 18, 18, F64.nan())], 6))
@@ -89,7 +77,7 @@ test "two missing pixels stay if they share a side, and are filled if they meet 
 }
 
 test "a hole beside a dent gets the mean depth, unless the dent is 5 mm deep" {
-  with_server(() => {
+  with_slow_jobs(1s, () => {
     shallow = box_with([hole(16, 19), (15, 15, 19, 19, 0.8798828125)], 7)
     expect shallow.depth_at(16, 19) == 876_220
     rank_in_h(shallow)
@@ -103,7 +91,7 @@ test "a hole beside a dent gets the mean depth, unless the dent is 5 mm deep" {
 }
 
 test "a hole in the floor is filled, but not one at a box's rim or beside the margin" {
-  with_server(() => {
+  with_slow_jobs(1s, () => {
     rank_in_h(box_with([hole(35, 45), hole(8, 19), hole(2, 45)], 9))
     expect_box(column: 20, area: 424, rest: (2214, 2, 0))
   })
@@ -115,7 +103,7 @@ fn riddled_box(number: SceneNumber) -> Scene {
 }
 
 test "fill_holes=0 is the same as none, and a waiting scene keeps fill_holes=1 through a crash" {
-  with_server(() => {
+  with_slow_jobs(1s, () => {
     expect send(riddled_box(10), "&fill_holes=0").status() == 202
     expect becomes_true(2s, () => is_ranked("H", 10))
     expect fetch("items").json_at("items") == "[]" and counts() == (2215, 96, 329)
@@ -134,7 +122,7 @@ test "fill_holes=0 is the same as none, and a waiting scene keeps fill_holes=1 t
 }
 
 test "fill_holes is part of the scene, and any value but 0 or 1 gets 400" {
-  with_server(() => {
+  with_slow_jobs(1s, () => {
     rank_in_h(riddled_box(11))
     shown = fetch("items").body
     expect send(riddled_box(11), "&fill_holes=1").status() == 202 and fetch("items").body == shown
@@ -158,7 +146,7 @@ const journal_before_filling: [u8] = embed "before_filling.journal"
 
 test "data from before fill_holes opens, and its scenes aren't filled" {
   files = [("old/state.0", "".bytes), ("old/state.1", journal_before_filling)]
-  scenarios.run(main, settings: [cell_tokens, "DATA=old"], files: files, () => {
+  with_slow_jobs(1s, ["DATA=old"], files, () => {
     (scene, bin) = (box_with([hole(15, 19)], 2, usual), each("ranked", "waiting"))
     expect fetch("ranking", bin).text_at("status")
       == if bin == "ranked" { "ranked" } else { "scoring" }

@@ -5,13 +5,14 @@ import random
 import runtime
 import tasks
 import server/scenarios { becomes_true, kill, power_loss, start, wait }
-import ./clients { cell, cell_tokens, is_ranked, upload }
+import ./clients { cell, is_ranked, upload }
 import ./items { Item, Rest }
 import ./main { serve }
 import ./plain
 import ./rankings
 import ./samples { cluttered_bin, empty_bin, scene_of }
 import ./scenes { Layout, Scene, SceneNumber }
+import ./servers
 
 with scenarios
 
@@ -147,7 +148,7 @@ fn expect_items(bin: Str, edit newest: Newest) {
 
 test "bins that wait together with the same scene number each get their own ranking" {
   var model = Map<Text, Newest>()
-  scenarios.run(main, settings: [cell_tokens, "WORKERS={each(1, 2, 3)}"], () => {
+  servers.run(main, ["WORKERS={each(1, 2, 3)}"], () => {
     for at, bin in bins { expect_upload("north", bin, capture(at, 1, 0), edit model) }
     wait(5s)
     for bin in bins { expect_fetch(bin, edit model) }
@@ -162,7 +163,7 @@ test "each bin shows its own newest scene's ranking and items or none, and ends 
 ) {
   set_time_limit(120s)
   var rng = random.new(seed), model = Map<Text, Newest>()
-  scenarios.run(main, settings: [cell_tokens, "WORKERS={1 + rng.below(3)}"], () => {
+  servers.run(main, ["WORKERS={1 + rng.below(3)}"], () => {
     fill_dock()
     for step in 0..16 {
       match rng.below(14) {
@@ -197,7 +198,7 @@ test "each bin shows its own newest scene's ranking and items or none, and ends 
 // Each run has a different fault, and the uploads arrive in another order.
 test "whatever fails, a bin never shows a scene that's older than one that got 429" {
   set_time_limit(120s)
-  scenarios.run(main, settings: [cell_tokens, "WORKERS=2"], () => {
+  servers.run(main, ["WORKERS=2"], () => {
     fill_dock()
     expect upload(cell("north"), "a", capture(0, 1, 0)).status() == 202
     expect becomes_true(2s, () => is_ranked("a", 1))

@@ -1,10 +1,10 @@
 // Scene numbers already make repeats harmless, so an Idempotency-Key header means nothing here.
 import random
 import server/scenarios { becomes_true, wait }
-import ./clients { cell, cell_tokens, is_ranked, upload }
-import ./main
+import ./clients { cell, is_ranked, upload }
 import ./samples { scene_of }
 import ./scenes { Layout, Scene, SceneNumber }
+import ./servers { with_server }
 
 with scenarios
 
@@ -13,7 +13,7 @@ fn flat(number: SceneNumber, meters: F64 = 1.0) -> Scene {
 }
 
 test "an idempotency key doesn't overrule the scene number" {
-  scenarios.run(main.main, settings: [cell_tokens], () => {
+  with_server(() => {
     keyed = cell("north").with_header("idempotency-key", "k1")
     for (bin, number) in [("A", 5), ("A", 7), ("B", 1)] {
       expect upload(keyed, bin, flat(number)).status() == 202
@@ -34,7 +34,7 @@ test "an idempotency key doesn't overrule the scene number" {
 test "an upload has the same reply and effect with any idempotency key as with none" (seed: Int) {
   var rng = random.new(seed)
   keys: List<Text> = ["k1", "k1", "k2", "", "\"k1\"", "a b, c", "é", "x".repeat(2000)]
-  scenarios.run(main.main, settings: [cell_tokens], () => {
+  with_server(() => {
     for step in 0..6 {
       sender = cell(["north", "south"][rng.below(2)])
       scene = flat(step / 2 + rng.below(2), meters: F64(1 + rng.below(2)))

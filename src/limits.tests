@@ -3,14 +3,12 @@ import runtime
 import server/scenarios {
   becomes_true, checkpoint, power_loss, send_sigterm, set_disk_fault, start, wait, write,
 }
-import ./clients { cell, cell_tokens, is_ranked, upload }
-import ./main
+import ./clients { cell, is_ranked, upload }
 import ./samples { empty_bin, scene_of, tiny }
 import ./scenes { Layout }
+import ./servers { with_server }
 
 with scenarios
-
-fn with_server(scenario: fn()) { scenarios.run(main.main, settings: [cell_tokens], scenario) }
 
 test "a body over 16 MiB gets 413 before it's sent, and doesn't use up its number" {
   with_server(() => {

@@ -5,13 +5,12 @@ import server/scenarios {
   Reply, TestClient, anonymous, as_user, becomes_true, checkpoint, count_writes_containing, kill,
   power_loss, start, wait,
 }
-import ./clients { cell, cell_tokens, is_ranked, upload }
+import ./clients { cell, is_ranked, upload }
 import ./samples { empty_bin, scene_of, tiny }
 import ./scenes { Layout, Scene, SceneNumber }
+import ./servers { with_server }
 
 with scenarios
-
-fn with_server(scenario: fn()) { scenarios.run(main, settings: [cell_tokens], scenario) }
 
 test "an older scene is refused, even from another cell and after a crash" {
   with_server(() => {
@@ -72,7 +71,7 @@ const journal_before_floors: [u8] = embed "before_floors.journal"
 
 test "data from before there were floors opens, and its scenes have none" {
   files = [("old/state.0", "".bytes), ("old/state.1", journal_before_floors)]
-  scenarios.run(main, settings: [cell_tokens, "DATA=old"], files: files, () => {
+  with_server(["DATA=old"], files, () => {
     (north, bin) = (cell("north"), each("ranked", "waiting"))
     expect becomes_true(1s, () => is_ranked(bin, 1))
     expect north.get("/bins/{bin}/ranking").json_at("candidates")

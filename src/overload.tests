@@ -2,11 +2,12 @@
 import random
 import tasks
 import server/scenarios { checkpoint, wait }
-import ./clients { cell, cell_tokens, is_ranked, upload }
+import ./clients { cell, is_ranked, upload }
 import ./main { serve }
 import ./rankings
 import ./samples { scene_of, tiny }
 import ./scenes { Layout }
+import ./servers
 
 with scenarios
 
@@ -66,7 +67,7 @@ fn whole(word: Str) -> Int { word.to_int() else panic("the log has a number here
 
 fn expect_rankings(workers: Int, job: Duration, cameras: [Camera], length: Duration = 1m) {
   planned = captures(cameras, length)
-  scenarios.run(main, settings: [cell_tokens, "WORKERS={workers}"], () => {
+  servers.run(main, ["WORKERS={workers}"], () => {
     (began, since) = (Clock.now(), checkpoint())
     var newest = Map<Int, Int>()
     for number, (time, bin, sender) in planned {

@@ -1,25 +1,11 @@
 // What the items route shows as a bin's scenes come and go.
-import tasks
 import server/scenarios { Reply, anonymous, becomes_true, kill, start }
-import ./clients { cell, cell_tokens, is_ranked, upload }
-import ./main { serve }
-import ./rankings
+import ./clients { cell, is_ranked, upload }
 import ./samples { big, bin_with, bin_with_81_boxes, empty_bin, small, usual }
 import ./scenes { Layout, Scene }
+import ./servers { with_slow_jobs }
 
 with scenarios
-
-// Every scene takes a second, so a backlog lasts.
-fn main() {
-  serve(scene => {
-    _ = tasks.sleep(1s)
-    rankings.rank(scene)
-  })
-}
-
-fn with_server(scenario: fn()) {
-  scenarios.run(main, settings: [cell_tokens, "WORKERS=2"], scenario)
-}
 
 fn fetch(route: Str) -> Reply { cell("south").get("/bins/A/{route}") }
 
@@ -34,7 +20,7 @@ fn expect_no_items(number: Int, status: Str) {
 }
 
 test "an empty bin has no items, though its ranking has points" {
-  with_server(() => {
+  with_slow_jobs(1s, ["WORKERS=2"], () => {
     expect fetch("items").status() == 404 and anonymous().get("/bins/A/items").status() == 401
 
     rank_in_a(bin_with([], Layout { ..usual, floor_mm: 1000 }, 0))
@@ -47,7 +33,7 @@ test "an empty bin has no items, though its ranking has points" {
 }
 
 test "items come with the ranking's event, change nothing in it, and outlast a crash" {
-  with_server(() => {
+  with_slow_jobs(1s, ["WORKERS=2"], () => {
     rank_in_a(bin_with([big, small], Layout { ..usual, floor_mm: none }, 1))
     without_floor = fetch("ranking").json_at("candidates")
     live = cell("south").stream("/bins/A/events")
@@ -73,7 +59,7 @@ test "items come with the ranking's event, change nothing in it, and outlast a c
 }
 
 test "a repeated or faulty upload leaves the items, and a refused one withdraws them" {
-  with_server(() => {
+  with_slow_jobs(1s, ["WORKERS=2"], () => {
     (north, boxes) = (cell("north"), bin_with_81_boxes(9))
     rank_in_a(boxes)
     listed = fetch("items")
@@ -102,7 +88,7 @@ test "a repeated or faulty upload leaves the items, and a refused one withdraws 
 }
 
 test "a scene without a floor is ranked, and doesn't keep the last one's items" {
-  with_server(() => {
+  with_slow_jobs(1s, ["WORKERS=2"], () => {
     rank_in_a(bin_with([big], usual, 10))
     _ = upload(cell("north"), "A", bin_with([big], Layout { ..usual, floor_mm: none }, 11))
     expect_no_items(11, "scoring")

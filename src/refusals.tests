@@ -1,31 +1,12 @@
 // What a bin shows once the server has turned its newest scene away.
-import settings
 import tasks
 import server/scenarios { Reply, becomes_true, checkpoint, kill, start, wait }
-import ./clients { cell, cell_tokens, is_ranked, upload }
-import ./main { serve }
-import ./rankings
+import ./clients { cell, is_ranked, upload }
 import ./samples { empty_bin, scene_of }
 import ./scenes { Layout, Scene, SceneNumber }
+import ./servers { with_slow_jobs }
 
 with scenarios
-
-// Every scene takes three seconds, so a backlog lasts. A simulation has no memory limit, so
-// MEMORY stands in for it.
-fn main() {
-  serve(settings.int("MEMORY", 1, 1 << 40) else (256 << 20), scene => {
-    _ = tasks.sleep(3s)
-    rankings.rank(scene)
-  })
-}
-
-fn with_server(scenario: fn()) {
-  scenarios.run(
-    main,
-    settings: [cell_tokens + ",west:west-0123456789abcdef", "WORKERS=2"],
-    scenario,
-  )
-}
 
 fn flat(number: SceneNumber, meters: F64 = 1.0) -> Scene {
   scene_of(Layout { width: 64, height: 48, margin: 2, cup_radius: 4 }, number, (_, _) => meters)
@@ -41,7 +22,7 @@ fn expect_error(reply: Reply, status: Int, code: Str) {
 }
 
 fn expect_no_points(bin: Str, number: Int, status: Str) {
-  reply = cell("west").get("/bins/{bin}/ranking")
+  reply = cell("south").get("/bins/{bin}/ranking")
   expect reply.status() == 200
   expect reply.body
     == "\{\"bin\":\"{bin}\",\"scene\":{number},\"status\":\"{status}\",\"candidates\":[]}"
@@ -49,18 +30,18 @@ fn expect_no_points(bin: Str, number: Int, status: Str) {
 
 fn expect_flat_ranking(bin: Str, number: Int) {
   expect becomes_true(10s, () => is_ranked(bin, number))
-  reply = cell("west").get("/bins/{bin}/ranking")
+  reply = cell("south").get("/bins/{bin}/ranking")
   expect reply.int_at("candidates.size") == 117
   expect reply.json_at("candidates.0") == `{"row":24,"column":24,"score":406}`
 }
 
 test "a scene that gets 429 withdraws the old ranking, and its number may be sent again" {
   var fillers = 0
-  with_server(() => {
-    (east, west) = (cell("east"), cell("west"))
+  with_slow_jobs(3s, ["WORKERS=2"], () => {
+    (east, south) = (cell("east"), cell("south"))
     expect upload(east, "A", flat(5)).status() == 202
     expect_flat_ranking("A", 5)
-    before_kill = west.stream("/bins/A/events")
+    before_kill = south.stream("/bins/A/events")
     expect before_kill.read_for(200ms).size == 1
 
     fill_east(edit fillers)
@@ -74,12 +55,12 @@ test "a scene that gets 429 withdraws the old ranking, and its number may be sen
     kill()
     start([])
     expect_no_points("A", 7, "refused")
-    late = upload(west, "A", flat(6))
+    late = upload(south, "A", flat(6))
     expect_error(late, 409, "stale_scene")
     expect late.text_at("message") == "the bin is at scene 7"
 
     // A second refusal changes nothing.
-    live = west.stream("/bins/A/events")
+    live = south.stream("/bins/A/events")
     expect live.read_for(200ms).size == 1
     fill_east(edit fillers)
     expect_error(upload(east, "A", flat(7)), 429, "backlog_full")
@@ -87,11 +68,11 @@ test "a scene that gets 429 withdraws the old ranking, and its number may be sen
     expect_no_points("A", 7, "refused")
 
     // The first upload of that number to be accepted is its scene, whatever its pixels.
-    expect upload(west, "A", flat(7, meters: 2.0)).status() == 202
+    expect upload(south, "A", flat(7, meters: 2.0)).status() == 202
     expect live.next(200ms).header("event") == "changed"
     expect_no_points("A", 7, "scoring")
     expect_flat_ranking("A", 7)
-    expect_error(upload(west, "A", flat(7)), 409, "number_reused")
+    expect_error(upload(south, "A", flat(7)), 409, "number_reused")
 
     // None of these is turned away for lack of room, so the ranking stays.
     fill_east(edit fillers)
@@ -107,9 +88,9 @@ test "a scene that gets 429 withdraws the old ranking, and its number may be sen
 
 test "a job that's running when a newer scene gets 429 throws its result away" {
   var fillers = 0
-  with_server(() => {
+  with_slow_jobs(3s, ["WORKERS=2"], () => {
     since = checkpoint()
-    expect upload(cell("west"), "B", flat(1)).status() == 202
+    expect upload(cell("south"), "B", flat(1)).status() == 202
     wait(1s)
     fill_east(edit fillers)
     expect_error(upload(cell("east"), "B", flat(2)), 429, "backlog_full")
@@ -120,7 +101,7 @@ test "a job that's running when a newer scene gets 429 throws its result away" {
 
 test "a bin's first scene may be refused, and a higher number then works as ever" {
   var fillers = 0
-  with_server(() => {
+  with_slow_jobs(3s, ["WORKERS=2"], () => {
     fill_east(edit fillers)
     expect_error(upload(cell("east"), "C", flat(3)), 429, "backlog_full")
     expect_no_points("C", 3, "refused")
@@ -132,18 +113,10 @@ test "a bin's first scene may be refused, and a higher number then works as ever
   })
 }
 
-fn with_memory(bytes: Int, scenario: fn()) {
-  scenarios.run(
-    main,
-    settings: [cell_tokens + ",west:west-0123456789abcdef", "MEMORY={bytes}"],
-    scenario,
-  )
-}
-
 const flat_bytes = 2 * 64 * 48
 
 test "a cell that would pass its share of the memory gets 429, and other cells don't" {
-  with_memory(10 * 2 * flat_bytes, () => {
+  with_slow_jobs(3s, ["MEMORY={10 * 2 * flat_bytes}"], () => {
     east = cell("east")
     expect upload(east, "A", flat(5)).status() == 202
     expect_flat_ranking("A", 5)
@@ -154,13 +127,13 @@ test "a cell that would pass its share of the memory gets 429, and other cells d
     expect_error(refusal, 429, "backlog_full")
     expect refusal.header("retry-after") == "1"
     expect_no_points("A", 7, "refused")
-    expect_error(upload(cell("west"), "A", flat(6)), 409, "stale_scene")
-    expect upload(cell("west"), "A", flat(7)).status() == 202
+    expect_error(upload(cell("south"), "A", flat(6)), 409, "stale_scene")
+    expect upload(cell("south"), "A", flat(7)).status() == 202
   })
 }
 
 test "a cell's only waiting scene may be over its share, and be repeated or replaced" {
-  with_memory(flat_bytes, () => {
+  with_slow_jobs(3s, ["MEMORY={flat_bytes}"], () => {
     for number in [1, 1, 2] {
       expect upload(cell("east"), "A", flat(number)).status() == 202
     }
@@ -171,7 +144,7 @@ test "a cell's only waiting scene may be over its share, and be repeated or repl
 }
 
 test "scenes that were accepted under a higher limit are all ranked, and may be repeated" {
-  with_memory(1 << 30, () => {
+  with_slow_jobs(3s, ["MEMORY={1 << 30}"], () => {
     bins = ["A", "B", "C"]
     for bin in bins { expect upload(cell("east"), bin, flat(1)).status() == 202 }
     kill()

@@ -2,11 +2,12 @@
 import random
 import tasks
 import server/scenarios { checkpoint, wait }
-import ./clients { cell, cell_tokens, upload }
+import ./clients { cell, upload }
 import ./main { serve }
 import ./rankings
 import ./samples { scene_of, tiny }
 import ./scenes { Layout }
+import ./servers
 
 with scenarios
 
@@ -47,7 +48,7 @@ test "busy cells get equal turns, however many scenes each sends or replaces" (s
     Habit { bins: [1, 3, 31][rng.below(3)], captures: [1, 4][rng.below(2)] }
   })
 
-  scenarios.run(main, settings: [cell_tokens, "WORKERS={workers}"], () => {
+  servers.run(main, ["WORKERS={workers}"], () => {
     keep_busy(habits, 4, edit number)
     since = checkpoint()
     keep_busy(habits, 16, edit number)

@@ -3,14 +3,15 @@ import sim
 import server/scenarios {
   anonymous, becomes_true, checkpoint, consistently, kill, set_disk_fault, start, wait,
 }
-import ./clients { cell, cell_tokens, is_ranked, upload }
+import ./clients { cell, is_ranked, upload }
 import ./main { serve }
 import ./samples { empty_bin }
+import ./servers
 
 with scenarios
 
 // Scene number n takes n seconds, except that those from 100 up take none. Scene 0 panics in the
-// server's first five seconds. A restart only gets new background tasks if this is named `main`.
+// server's first five seconds.
 fn main() {
   started = Clock.now()
   serve(scene => {
@@ -21,9 +22,7 @@ fn main() {
   })
 }
 
-fn with_workers(count: Int, scenario: fn()) {
-  scenarios.run(main, settings: [cell_tokens, "WORKERS={count}"], scenario)
-}
+fn with_workers(count: Int, scenario: fn()) { servers.run(main, ["WORKERS={count}"], scenario) }
 
 test "a job that ends while a newer scene is being scored stores nothing" {
   with_workers(2, () => {
