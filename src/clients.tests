@@ -1,6 +1,7 @@
 // Picking cells, for the tests that run the server.
-import server/scenarios { Reply, TestClient, as_user }
-import ./scenes { Layout, Scene }
+import server/scenarios { Reply, TestClient, as_user, becomes_true }
+import ./samples { empty_bin }
+import ./scenes { Layout, Scene, SceneNumber }
 
 pub fn cell(name: Str) -> TestClient {
   as_user(name).with_header("authorization", "Bearer {name}-0123456789abcdef")
@@ -17,4 +18,29 @@ pub fn upload(client: TestClient, bin: Str, scene: Scene) -> Reply {
 pub fn is_ranked(bin: Str, number: Int) -> Bool {
   reply = cell("north").get("/bins/{bin}/ranking")
   reply.status() == 200 and reply.text_at("status") == "ranked" and reply.int_at("scene") == number
+}
+
+// `route` is "ranking" or "items". The south cell asks, though the north one usually uploads.
+pub fn fetch(bin: Str, route: Str) -> Reply { cell("south").get("/bins/{bin}/{route}") }
+
+// Uploads the scene from the north cell, and waits for its ranking.
+pub fn rank_in(bin: Str, scene: Scene, limit: Duration = 2s) {
+  expect upload(cell("north"), bin, scene).status() == 202
+  expect becomes_true(limit, () => is_ranked(bin, scene.number))
+}
+
+// Sends a scene to each of `count` bins, which are named after the cell, as in north0 and north1.
+pub fn fill_backlog(name: Str, number: SceneNumber = 1, count: Int = 32) {
+  for i in 0..count {
+    expect upload(cell(name), "{name}{i}", empty_bin(number)).status() == 202
+  }
+}
+
+// Sends scenes to more such bins until the cell is full. `bins` counts those that have one.
+pub fn top_up_backlog(name: Str, edit bins: Int) {
+  while upload(cell(name), "{name}{bins}", empty_bin(1)).status() == 202 { bins += 1 }
+}
+
+pub fn expect_error(reply: Reply, status: Int, code: Str) {
+  expect reply.status() == status and reply.text_at("error") == code
 }

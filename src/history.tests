@@ -5,17 +5,18 @@ import random
 import runtime
 import tasks
 import server/scenarios { becomes_true, kill, power_loss, start, wait }
-import ./clients { cell, is_ranked, upload }
+import ./clients { cell, expect_error, fill_backlog, is_ranked, rank_in, upload }
 import ./items { Item, Rest }
 import ./main { serve }
 import ./plain
 import ./rankings
-import ./samples { cluttered_bin, empty_bin, scene_of }
+import ./samples { cluttered_bin, flat, scene_of }
 import ./scenes { Layout, Scene, SceneNumber }
 import ./servers
 
 with scenarios
 
+// A backlog of scenes with this number keeps its cell full for good.
 const never_ranked = 99
 
 // Odd scenes take longer, so jobs overlap and end out of order.
@@ -25,13 +26,6 @@ fn main() {
     _ = tasks.sleep(if scene.number % 2 == 1 { 1500ms } else { 500ms })
     rankings.rank(scene)
   })
-}
-
-// From then on, the dock cell has no room for another scene.
-fn fill_dock() {
-  for i in 0..32 {
-    expect upload(cell("dock"), "filler{i}", empty_bin(never_ranked)).status() == 202
-  }
 }
 
 const bins = ["a", "b", "c"]
@@ -60,17 +54,17 @@ fn capture(bin: Int, number: Int, take_number: Int) -> Scene {
 fn expect_upload(sender: Str, bin: Str, scene: Scene, edit model: Map<Text, Newest>) {
   reply = upload(cell(sender), bin, scene)
   if model.get(bin) is some(newest) and scene.number < newest.scene.number {
-    expect reply.status() == 409 and reply.text_at("error") == "stale_scene"
+    expect_error(reply, 409, "stale_scene")
   } else if model.get(bin) is some(newest)
       and scene.number == newest.scene.number
       and not newest.is_refused {
     if scene.depths != newest.scene.depths {
-      expect reply.status() == 409 and reply.text_at("error") == "number_reused"
+      expect_error(reply, 409, "number_reused")
     } else {
       expect reply.status() == 202
     }
   } else if sender == "dock" {
-    expect reply.status() == 429 and reply.text_at("error") == "backlog_full"
+    expect_error(reply, 429, "backlog_full")
     model[bin] = Newest { scene, is_refused: true }
   } else {
     expect reply.status() == 202
@@ -85,8 +79,7 @@ fn expect_upload_when_short_of_memory(
   number: SceneNumber,
   edit model: Map<Text, Newest>,
 ) {
-  scene =
-    scene_of(Layout { width: 64, height: 48, margin: 0, cup_radius: 2 }, number, (_, _) => 1.0)
+  scene = flat(number, Layout { width: 64, height: 48, margin: 0, cup_radius: 2 })
   runtime.simulate_memory_shortage(true)
   reply = upload(cell(sender), bin, scene)
   runtime.simulate_memory_shortage(false)
@@ -164,7 +157,7 @@ test "each bin shows its own newest scene's ranking and items or none, and ends 
   set_time_limit(120s)
   var rng = random.new(seed), model = Map<Text, Newest>()
   servers.run(main, ["WORKERS={1 + rng.below(3)}"], () => {
-    fill_dock()
+    fill_backlog("dock", never_ranked)
     for step in 0..16 {
       match rng.below(14) {
         0 => {
@@ -199,9 +192,8 @@ test "each bin shows its own newest scene's ranking and items or none, and ends 
 test "whatever fails, a bin never shows a scene that's older than one that got 429" {
   set_time_limit(120s)
   servers.run(main, ["WORKERS=2"], () => {
-    fill_dock()
-    expect upload(cell("north"), "a", capture(0, 1, 0)).status() == 202
-    expect becomes_true(2s, () => is_ranked("a", 1))
+    fill_backlog("dock", never_ranked)
+    rank_in("a", capture(0, 1, 0))
 
     uploads = [("dock", 4), ("dock", 4), ("north", 2), ("south", each(3, 4, 6))]
     replies = simulate(() => {

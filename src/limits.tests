@@ -3,8 +3,8 @@ import runtime
 import server/scenarios {
   becomes_true, checkpoint, power_loss, send_sigterm, set_disk_fault, start, wait, write,
 }
-import ./clients { cell, is_ranked, upload }
-import ./samples { empty_bin, scene_of, tiny }
+import ./clients { cell, is_ranked, rank_in, upload }
+import ./samples { empty_bin, flat, tiny }
 import ./scenes { Layout }
 import ./servers { with_server }
 
@@ -24,8 +24,7 @@ test "a body over 16 MiB gets 413 before it's sent, and doesn't use up its numbe
 test "on a disk that takes no write at all, an upload gets 507 and its bin stays as it was" {
   with_server(() => {
     north = cell("north")
-    _ = upload(north, "a", empty_bin(1))
-    expect becomes_true(1s, () => is_ranked("a", 1))
+    rank_in("a", empty_bin(1), limit: 1s)
     live = north.stream("/bins/a/events")
     expect live.read_for(1s).size == 1
 
@@ -49,12 +48,11 @@ test "on a disk that takes no write at all, an upload gets 507 and its bin stays
 test "if the disk has room for a scene's number but not its depths, the bin is refused" {
   with_server(() => {
     north = cell("north")
-    _ = upload(north, "a", empty_bin(1))
-    expect becomes_true(1s, () => is_ranked("a", 1))
+    rank_in("a", empty_bin(1), limit: 1s)
 
     // The disk fills as the scene is written, which leaves only the store's reserve.
     Disk.write_at.answer_next(:failed(:full))
-    large = scene_of(Layout { ..tiny, width: 640, height: 480 }, 3, (_, _) => 1.0)
+    large = flat(3, Layout { ..tiny, width: 640, height: 480 })
     expect upload(north, "a", large).status() == 507
 
     power_loss()
@@ -75,8 +73,7 @@ test "a cell isn't kept waiting for room that nothing will give back" {
 
 test "a disk error isn't a lack of room, so its bin keeps its ranking" {
   with_server(() => {
-    _ = upload(cell("north"), "a", empty_bin(1))
-    expect becomes_true(1s, () => is_ranked("a", 1))
+    rank_in("a", empty_bin(1), limit: 1s)
 
     if each(false, true) {
       Disk.write_at.answer_next(:failed(:other))
@@ -131,7 +128,7 @@ test "the longest bin id, the highest number and the largest settings are taken,
   with_server(() => {
     (north, longest, highest) = (cell("north"), "x".repeat(200), 9_007_199_254_740_991)
     layout = Layout { width: 4096, height: 1, margin: 4096, cup_radius: 64 }
-    expect upload(north, longest, scene_of(layout, highest, (_, _) => 1.0)).status() == 202
+    expect upload(north, longest, flat(highest, layout)).status() == 202
     expect becomes_true(1s, () => is_ranked(longest, highest))
 
     expect upload(north, longest + "x", empty_bin(1)).status() == 404

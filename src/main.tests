@@ -2,11 +2,10 @@
 import random
 import tasks
 import server/scenarios {
-  Reply, TestClient, anonymous, as_user, becomes_true, checkpoint, count_writes_containing, kill,
-  power_loss, start, wait,
+  anonymous, becomes_true, checkpoint, count_writes_containing, kill, power_loss, start, wait,
 }
-import ./clients { cell, is_ranked, upload }
-import ./samples { empty_bin, scene_of, tiny }
+import ./clients { cell, expect_error, fetch, is_ranked, rank_in, upload }
+import ./samples { empty_bin, flat, scene_of, tiny }
 import ./scenes { Layout, Scene, SceneNumber }
 import ./servers { with_server }
 
@@ -20,7 +19,7 @@ test "an older scene is refused, even from another cell and after a crash" {
     kill()
     start([])
     refused = upload(cell("south"), "a", empty_bin(6))
-    expect refused.status() == 409 and refused.text_at("error") == "stale_scene"
+    expect_error(refused, 409, "stale_scene")
     expect refused.text_at("message") == "the bin is at scene 7"
   })
 }
@@ -30,11 +29,10 @@ test "an upload may be repeated, but its number can't be used for another scene"
     north = cell("north")
     for _ in 0..2 { expect upload(north, "a", empty_bin(1)).status() == 202 }
 
-    deeper = scene_of(tiny, (_, _) => 1.5)
-    with_margin = scene_of(Layout { ..tiny, margin: 1 }, (_, _) => 1.0)
+    deeper = flat(1, tiny, meters: 1.5)
+    with_margin = flat(1, Layout { ..tiny, margin: 1 })
     for other in [deeper, with_margin] {
-      refused = upload(north, "a", other)
-      expect refused.status() == 409 and refused.text_at("error") == "number_reused"
+      expect_error(upload(north, "a", other), 409, "number_reused")
     }
   })
 }
@@ -43,7 +41,7 @@ test "an upload may be repeated, but its number can't be used for another scene"
 test "a number can't be used again with another layout" {
   with_server(() => {
     layout = Layout { width: 6, height: 8, margin: 1, cup_radius: 22 }
-    first = scene_of(layout, (_, _) => 1.0)
+    first = flat(1, layout)
     others = [
       Layout { ..layout, cup_radius: 2 },
       Layout { ..layout, width: 8, height: 6 },
@@ -56,8 +54,7 @@ test "a number can't be used again with another layout" {
 
     expect upload(cell("north"), "a", first).status() == 202
     for other in others {
-      refused = upload(cell("north"), "a", scene_of(other, (_, _) => 1.0))
-      expect refused.status() == 409 and refused.text_at("error") == "number_reused"
+      expect_error(upload(cell("north"), "a", flat(1, other)), 409, "number_reused")
     }
 
     expect upload(cell("south"), "a", first).status() == 202
@@ -79,8 +76,8 @@ test "data from before there were floors opens, and its scenes have none" {
     expect north.get("/bins/{bin}/items").text_at("status") == "no_floor"
 
     expect upload(north, bin, empty_bin(1)).status() == 202
-    with_floor = scene_of(Layout { ..tiny, floor_mm: 990 }, (_, _) => 1.0)
-    expect upload(north, bin, with_floor).text_at("error") == "number_reused"
+    with_floor = flat(1, Layout { ..tiny, floor_mm: 990 })
+    expect_error(upload(north, bin, with_floor), 409, "number_reused")
   })
 }
 
@@ -93,8 +90,7 @@ test "only a listed cell may upload" {
 
 test "the server doesn't start with a short token, or show it, or touch its data" {
   with_server(() => {
-    _ = upload(cell("north"), "a", empty_bin(1))
-    expect becomes_true(1s, () => is_ranked("a", 1))
+    rank_in("a", empty_bin(1), limit: 1s)
     kill()
 
     (since, writes) = (checkpoint(), count_writes_containing(""))
@@ -140,7 +136,7 @@ test "a malformed upload is refused, and doesn't use up its number" {
 
 test "an uploaded scene is ranked at once, and any cell can fetch that after a power loss" {
   with_server(() => {
-    expect cell("south").get("/bins/a/ranking").status() == 404
+    expect fetch("a", "ranking").status() == 404
     scene =
       scene_of(Layout { ..tiny, width: 7 }, 3, (_, column) => if column == 6 { 0.0 } else { 1.0 })
     _ = upload(cell("north"), "a", scene)
@@ -148,7 +144,7 @@ test "an uploaded scene is ranked at once, and any cell can fetch that after a p
 
     power_loss()
     start([])
-    expect cell("south").get("/bins/a/ranking").body
+    expect fetch("a", "ranking").body
       == `{"bin":"a","scene":3,"status":"ranked",`
         + `"candidates":[{"row":2,"column":2,"score":300},{"row":2,"column":4,"score":0}]}`
     expect anonymous().get("/bins/a/ranking").status() == 401
@@ -157,7 +153,7 @@ test "an uploaded scene is ranked at once, and any cell can fetch that after a p
 
 test "a scene that has no cup radius gets 4" {
   with_server(() => {
-    scene = scene_of(Layout { ..tiny, width: 9, height: 9 }, (_, _) => 1.0)
+    scene = flat(1, Layout { ..tiny, width: 9, height: 9 })
     path = "/bins/a/scenes/1?width=9&height=9&margin=0"
     _ = cell("north").call_with_bytes("PUT", path, scene.depths)
     expect becomes_true(1s, () => is_ranked("a", 1))
@@ -169,18 +165,17 @@ test "a scene that has no cup radius gets 4" {
 test "a misspelled cup radius gets 400, and isn't taken as 4" {
   with_server(() => {
     north = cell("north")
-    flat = scene_of(Layout { width: 64, height: 48, margin: 2, cup_radius: 4 }, 4, (_, _) => 1.0)
-    _ = upload(north, "C", flat)
-    expect becomes_true(1s, () => is_ranked("C", 4))
+    scene = flat(4)
+    rank_in("C", scene, limit: 1s)
 
     path = "/bins/C/scenes/5?width=64&height=48&margin=2"
     for name in ["cupradius", "Cup_Radius"] {
-      refused = north.call_with_bytes("PUT", "{path}&{name}=10", flat.depths)
+      refused = north.call_with_bytes("PUT", "{path}&{name}=10", scene.depths)
       expect refused.status() == 400 and refused.text_at("message").contains(name)
       expect is_ranked("C", 4)
     }
 
-    expect north.call_with_bytes("PUT", "{path}&cup_radius=10", flat.depths).status() == 202
+    expect north.call_with_bytes("PUT", "{path}&cup_radius=10", scene.depths).status() == 202
     expect becomes_true(1s, () => is_ranked("C", 5))
     ranking = north.get("/bins/C/ranking?other_routes=ignore_this")
     expect ranking.int_at("candidates.size") == 8

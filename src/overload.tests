@@ -5,7 +5,7 @@ import server/scenarios { checkpoint, wait }
 import ./clients { cell, is_ranked, upload }
 import ./main { serve }
 import ./rankings
-import ./samples { scene_of, tiny }
+import ./samples { flat, tiny }
 import ./scenes { Layout }
 import ./servers
 
@@ -72,7 +72,7 @@ fn expect_rankings(workers: Int, job: Duration, cameras: [Camera], length: Durat
     var newest = Map<Int, Int>()
     for number, (time, bin, sender) in planned {
       if Clock.now() < began + time { wait(began + time - Clock.now()) }
-      scene = scene_of(Layout { ..tiny, margin: job.ms() }, number, (_, _) => 1.0)
+      scene = flat(number, Layout { ..tiny, margin: job.ms() })
       expect upload(cell(sender), "{bin}", scene).status() == 202
       newest[bin] = number
     }

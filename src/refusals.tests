@@ -1,28 +1,14 @@
 // What a bin shows once the server has turned its newest scene away.
 import tasks
-import server/scenarios { Reply, becomes_true, checkpoint, kill, start, wait }
-import ./clients { cell, is_ranked, upload }
-import ./samples { empty_bin, scene_of }
-import ./scenes { Layout, Scene, SceneNumber }
+import server/scenarios { becomes_true, checkpoint, kill, start, wait }
+import ./clients { cell, expect_error, fetch, is_ranked, top_up_backlog, upload }
+import ./samples { empty_bin, flat }
 import ./servers { with_slow_jobs }
 
 with scenarios
 
-fn flat(number: SceneNumber, meters: F64 = 1.0) -> Scene {
-  scene_of(Layout { width: 64, height: 48, margin: 2, cup_radius: 4 }, number, (_, _) => meters)
-}
-
-// Gives the east cell 32 waiting scenes. `fillers` counts the bins that have been used for that.
-fn fill_east(edit fillers: Int) {
-  while upload(cell("east"), "filler{fillers}", empty_bin(1)).status() == 202 { fillers += 1 }
-}
-
-fn expect_error(reply: Reply, status: Int, code: Str) {
-  expect reply.status() == status and reply.text_at("error") == code
-}
-
 fn expect_no_points(bin: Str, number: Int, status: Str) {
-  reply = cell("south").get("/bins/{bin}/ranking")
+  reply = fetch(bin, "ranking")
   expect reply.status() == 200
   expect reply.body
     == "\{\"bin\":\"{bin}\",\"scene\":{number},\"status\":\"{status}\",\"candidates\":[]}"
@@ -30,7 +16,7 @@ fn expect_no_points(bin: Str, number: Int, status: Str) {
 
 fn expect_flat_ranking(bin: Str, number: Int) {
   expect becomes_true(10s, () => is_ranked(bin, number))
-  reply = cell("south").get("/bins/{bin}/ranking")
+  reply = fetch(bin, "ranking")
   expect reply.int_at("candidates.size") == 117
   expect reply.json_at("candidates.0") == `{"row":24,"column":24,"score":406}`
 }
@@ -44,7 +30,7 @@ test "a scene that gets 429 withdraws the old ranking, and its number may be sen
     before_kill = south.stream("/bins/A/events")
     expect before_kill.read_for(200ms).size == 1
 
-    fill_east(edit fillers)
+    top_up_backlog("east", edit fillers)
     refusal = upload(east, "A", flat(7))
     expect_error(refusal, 429, "backlog_full")
     expect refusal.header("retry-after") == "1" and not refusal.contains("x-partly-done")
@@ -62,7 +48,7 @@ test "a scene that gets 429 withdraws the old ranking, and its number may be sen
     // A second refusal changes nothing.
     live = south.stream("/bins/A/events")
     expect live.read_for(200ms).size == 1
-    fill_east(edit fillers)
+    top_up_backlog("east", edit fillers)
     expect_error(upload(east, "A", flat(7)), 429, "backlog_full")
     expect live.read_for(2s).is_empty()
     expect_no_points("A", 7, "refused")
@@ -75,7 +61,7 @@ test "a scene that gets 429 withdraws the old ranking, and its number may be sen
     expect_error(upload(south, "A", flat(7)), 409, "number_reused")
 
     // None of these is turned away for lack of room, so the ranking stays.
-    fill_east(edit fillers)
+    top_up_backlog("east", edit fillers)
     expect upload(east, "A", flat(7, meters: 2.0)).status() == 202
     expect is_ranked("A", 7)
     expect_error(upload(east, "A", flat(4)), 409, "stale_scene")
@@ -92,7 +78,7 @@ test "a job that's running when a newer scene gets 429 throws its result away" {
     since = checkpoint()
     expect upload(cell("south"), "B", flat(1)).status() == 202
     wait(1s)
-    fill_east(edit fillers)
+    top_up_backlog("east", edit fillers)
     expect_error(upload(cell("east"), "B", flat(2)), 429, "backlog_full")
     expect becomes_true(3s, () => since.was_logged("discarded a ranking of scene 1"))
     expect_no_points("B", 2, "refused")
@@ -102,7 +88,7 @@ test "a job that's running when a newer scene gets 429 throws its result away" {
 test "a bin's first scene may be refused, and a higher number then works as ever" {
   var fillers = 0
   with_slow_jobs(3s, ["WORKERS=2"], () => {
-    fill_east(edit fillers)
+    top_up_backlog("east", edit fillers)
     expect_error(upload(cell("east"), "C", flat(3)), 429, "backlog_full")
     expect_no_points("C", 3, "refused")
 

@@ -6,6 +6,11 @@ import ./scenes { FloorMillimeters, Layout, Scene, SceneNumber }
 // The smallest scene that has room for a cup.
 pub const tiny = Layout { width: 5, height: 5, margin: 0, cup_radius: 2 }
 
+pub const square = Layout { width: 20, height: 20, margin: 0, cup_radius: 4 }
+pub const usual = Layout { width: 64, height: 48, margin: 2, cup_radius: 4, floor_mm: 990 }
+pub const filling = Layout { ..usual, fill_holes: true }
+pub const floorless = Layout { ..usual, floor_mm: none }
+
 // `meters` gives the depth at a row and a column.
 pub fn scene_of(layout: Layout, number: SceneNumber = 1, meters: fn(Int, Int) -> F64) -> Scene {
   var depths = List<u8>()
@@ -16,7 +21,11 @@ pub fn scene_of(layout: Layout, number: SceneNumber = 1, meters: fn(Int, Int) ->
   Scene.from_upload(number, layout, depths) else panic("each pixel has a depth")
 }
 
-pub fn empty_bin(number: SceneNumber) -> Scene { scene_of(tiny, number, (_, _) => 1.0) }
+pub fn flat(number: SceneNumber, layout: Layout = floorless, meters: F64 = 1.0) -> Scene {
+  scene_of(layout, number, (_, _) => meters)
+}
+
+pub fn empty_bin(number: SceneNumber) -> Scene { flat(number, tiny) }
 
 // A rough, tilted floor with boxes and pits of up to 30 mm, and a few missing pixels. They're sized
 // by the cup, so that the parts of a score often fall between 0 and 1000.
@@ -91,9 +100,6 @@ pub fn with_dropped_pixels(scene: Scene, edit rng: random.Rng) -> Scene {
   Scene.from_upload(scene.number, Layout { ..scene.layout, fill_holes: true }, depths)
     else panic("each pixel has a depth")
 }
-
-pub const usual = Layout { width: 64, height: 48, margin: 2, cup_radius: 4, floor_mm: 990 }
-pub const filling = Layout { ..usual, fill_holes: true }
 
 // Its first and last rows, its first and last columns, and its depth in meters.
 pub type Block = (Int, Int, Int, Int, F64)

@@ -5,7 +5,7 @@ import server/scenarios { checkpoint, wait }
 import ./clients { cell, upload }
 import ./main { serve }
 import ./rankings
-import ./samples { scene_of, tiny }
+import ./samples { flat, tiny }
 import ./scenes { Layout }
 import ./servers
 
@@ -31,7 +31,7 @@ fn keep_busy(habits: [Habit], seconds: Int, edit number: Int) {
     for at, habit in habits {
       for _ in 0..habit.captures {
         number += 1
-        scene = scene_of(Layout { ..tiny, margin: at }, number, (_, _) => 1.0)
+        scene = flat(number, Layout { ..tiny, margin: at })
         expect upload(cell(cells[at]), "{cells[at]}{number % habit.bins}", scene).status() == 202
       }
     }

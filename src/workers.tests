@@ -3,7 +3,7 @@ import sim
 import server/scenarios {
   anonymous, becomes_true, checkpoint, consistently, kill, set_disk_fault, start, wait,
 }
-import ./clients { cell, is_ranked, upload }
+import ./clients { cell, fetch, fill_backlog, is_ranked, top_up_backlog, upload }
 import ./main { serve }
 import ./samples { empty_bin }
 import ./servers
@@ -32,7 +32,7 @@ test "a job that ends while a newer scene is being scored stores nothing" {
     _ = upload(cell("north"), "a", empty_bin(5))
     wait(2s)
     expect since.was_logged("discarded a ranking of scene 2")
-    reply = cell("south").get("/bins/a/ranking")
+    reply = fetch("a", "ranking")
     expect reply.body == `{"bin":"a","scene":5,"status":"scoring","candidates":[]}`
     expect becomes_true(4s, () => is_ranked("a", 5))
   })
@@ -66,10 +66,7 @@ test "a scene that's replaced before its turn is never scored" {
 // In order of arrival, the south cell would wait ten seconds.
 test "one cell's backlog doesn't hold up another, even after a crash" {
   with_workers(2, () => {
-    for i in 0..20 {
-      expect upload(cell("north"), "n{i}", empty_bin(1)).status() == 202
-    }
-
+    fill_backlog("north", count: 20)
     _ = upload(cell("south"), "s", empty_bin(1))
     if each(false, true) {
       kill()
@@ -77,19 +74,15 @@ test "one cell's backlog doesn't hold up another, even after a crash" {
     }
 
     expect becomes_true(3s, () => is_ranked("s", 1))
-    expect not is_ranked("n19", 1)
+    expect not is_ranked("north19", 1)
     wait(10s)
-    for i in 0..20 { expect is_ranked("n{i}", 1) }
+    for i in 0..20 { expect is_ranked("north{i}", 1) }
   })
 }
 
 // Three cells each fill their backlog with scenes that take 3 s.
 fn flood() {
-  for name in ["north", "east", "dock"] {
-    for i in 0..32 {
-      expect upload(cell(name), "{name}{i}", empty_bin(3)).status() == 202
-    }
-  }
+  for name in ["north", "east", "dock"] { fill_backlog(name, number: 3) }
 }
 
 // The longest that a fourth cell's scene should wait during a flood: for a job that's running, and
@@ -112,12 +105,12 @@ test "a quick scene waits for one round of other cells' slow ones, and not for t
 
 test "a cell with slow scenes can't keep the workers that another cell's quick ones need" {
   with_workers(2, () => {
-    for i in 0..10 { _ = upload(cell("north"), "n{i}", empty_bin(8)) }
-    for i in 0..6 { _ = upload(cell("south"), "s{i}", empty_bin(1)) }
+    fill_backlog("north", number: 8, count: 10)
+    fill_backlog("south", count: 6)
 
     // The north cell has both workers for 8 s. If they then just took turns, it would be 28 s.
     wait(20s)
-    for i in 0..6 { expect is_ranked("s{i}", 1) }
+    for i in 0..6 { expect is_ranked("south{i}", 1) }
   })
 }
 
@@ -157,24 +150,22 @@ test "a cell that captures faster than its turns come still gets them" {
 
 test "a cell with a full backlog gets no more turns than one that has two scenes waiting" {
   with_workers(1, () => {
-    for i in 0..32 { _ = upload(cell("north"), "n{i}", empty_bin(1)) }
-    for name in ["south", "east", "dock"] {
-      for i in 0..2 { _ = upload(cell(name), "{name}{i}", empty_bin(1)) }
-    }
+    fill_backlog("north")
+    for name in ["south", "east", "dock"] { fill_backlog(name, count: 2) }
 
     // That's the job that had started, and two rounds of the four cells.
     wait(9500ms)
     for name in ["south", "east", "dock"] { expect is_ranked("{name}1", 1) }
-    expect is_ranked("n2", 1) and not is_ranked("n3", 1)
+    expect is_ranked("north2", 1) and not is_ranked("north3", 1)
   })
 }
 
 test "a scene that waits in a long line is scored only once" {
   with_workers(2, () => {
     since = checkpoint()
-    for i in 0..15 { _ = upload(cell("north"), "n{i}", empty_bin(3)) }
+    fill_backlog("north", number: 3, count: 15)
     wait(30s)
-    for i in 0..15 { expect is_ranked("n{i}", 3) }
+    for i in 0..15 { expect is_ranked("north{i}", 3) }
     expect since.log_lines().count(line => line.contains("scoring scene")) == 15
   })
 }
@@ -192,7 +183,7 @@ test "a ranking that can't be saved is worked out again" {
 // Keeps the north cell at its limit of 32 waiting scenes, for this many seconds.
 fn stay_busy(seconds: Int, edit uploads: Int) {
   for _ in 0..seconds {
-    while upload(cell("north"), "n{uploads}", empty_bin(1)).status() == 202 { uploads += 1 }
+    top_up_backlog("north", edit uploads)
     wait(1s)
   }
 }
@@ -207,7 +198,7 @@ test "a failed job is tried again after its cell's 32 scenes, however long that 
 
     before_fault = uploads
     stay_busy(10 + 32 + 2, edit uploads)
-    for i in 0..before_fault { expect is_ranked("n{i}", 1) }
+    for i in 0..before_fault { expect is_ranked("north{i}", 1) }
   })
 }
 
