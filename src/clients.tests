@@ -44,3 +44,18 @@ pub fn top_up_backlog(name: Str, edit bins: Int) {
 pub fn expect_error(reply: Reply, status: Int, code: Str) {
   expect reply.status() == status and reply.text_at("error") == code
 }
+
+pub fn expect_no_points(bin: Str, number: Int, status: Str) {
+  reply = fetch(bin, "ranking")
+  expect reply.status() == 200
+  expect reply.body
+    == "\{\"bin\":\"{bin}\",\"scene\":{number},\"status\":\"{status}\",\"candidates\":[]}"
+}
+
+// Waits for the ranking of `samples.flat(number)`.
+pub fn expect_flat_ranking(bin: Str, number: Int) {
+  expect becomes_true(10s, () => is_ranked(bin, number))
+  reply = fetch(bin, "ranking")
+  expect reply.int_at("candidates.size") == 117
+  expect reply.json_at("candidates.0") == `{"row":24,"column":24,"score":406}`
+}

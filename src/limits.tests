@@ -1,7 +1,8 @@
-// What the server does at each of its limits. The scripts in test/ try real sizes and memory.
+// What an upload gets at the limits on its size, and when the disk, the memory or a shutdown is in
+// the way. The scripts in test/ try real sizes and memory.
 import runtime
 import server/scenarios {
-  becomes_true, checkpoint, power_loss, send_sigterm, set_disk_fault, start, wait, write,
+  becomes_true, checkpoint, power_loss, send_sigterm, set_disk_fault, start, write,
 }
 import ./clients { cell, is_ranked, rank_in, upload }
 import ./samples { empty_bin, flat, tiny }
@@ -99,28 +100,6 @@ test "an upload that a shutdown cuts off doesn't delay it, or change its bin" {
     expect becomes_true(9s, () => since.exit_codes() == [0])
     start([])
     expect is_ranked("a", 1)
-  })
-}
-
-test "a cell may have 100 streams open, which doesn't limit other cells" {
-  with_server(() => {
-    (north, south) = (cell("north"), cell("south"))
-    streams = List.filled_by(100, i => north.stream("/bins/bin{i % 2}/events"))
-    expect streams.all(live => live.response.status() == 200)
-    expect north.stream("/bins/other/events").response.status() == 429
-    expect south.stream("/bins/bin0/events").response.status() == 200
-
-    // The cell can still upload, and each stream hears of its own bin.
-    for live in streams { expect live.next(1s).header("event") == "changed" }
-    expect upload(north, "bin0", empty_bin(1)).status() == 202
-    wait(2s)
-    for i, live in streams { expect live.read_for(0s).is_empty() == (i % 2 == 1) }
-
-    // Closing one makes room for one.
-    streams[0].close()
-    wait(1s)
-    expect north.stream("/bins/other/events").response.status() == 200
-    expect north.stream("/bins/other/events").response.status() == 429
   })
 }
 

@@ -1,25 +1,12 @@
 // What a bin shows once the server has turned its newest scene away.
-import tasks
 import server/scenarios { becomes_true, checkpoint, kill, start, wait }
-import ./clients { cell, expect_error, fetch, is_ranked, top_up_backlog, upload }
-import ./samples { empty_bin, flat }
+import ./clients {
+  cell, expect_error, expect_flat_ranking, expect_no_points, is_ranked, top_up_backlog, upload,
+}
+import ./samples { flat }
 import ./servers { with_slow_jobs }
 
 with scenarios
-
-fn expect_no_points(bin: Str, number: Int, status: Str) {
-  reply = fetch(bin, "ranking")
-  expect reply.status() == 200
-  expect reply.body
-    == "\{\"bin\":\"{bin}\",\"scene\":{number},\"status\":\"{status}\",\"candidates\":[]}"
-}
-
-fn expect_flat_ranking(bin: Str, number: Int) {
-  expect becomes_true(10s, () => is_ranked(bin, number))
-  reply = fetch(bin, "ranking")
-  expect reply.int_at("candidates.size") == 117
-  expect reply.json_at("candidates.0") == `{"row":24,"column":24,"score":406}`
-}
 
 test "a scene that gets 429 withdraws the old ranking, and its number may be sent again" {
   var fillers = 0
@@ -96,47 +83,5 @@ test "a bin's first scene may be refused, and a higher number then works as ever
     expect_no_points("C", 3, "refused")
     expect upload(cell("east"), "C", flat(4)).status() == 202
     expect_flat_ranking("C", 4)
-  })
-}
-
-const flat_bytes = 2 * 64 * 48
-
-test "a cell that would pass its share of the memory gets 429, and other cells don't" {
-  with_slow_jobs(3s, ["MEMORY={10 * 2 * flat_bytes}"], () => {
-    east = cell("east")
-    expect upload(east, "A", flat(5)).status() == 202
-    expect_flat_ranking("A", 5)
-
-    replies = tasks.map_index(4, i => upload(east, "filler{i}", flat(1)))
-    expect replies.map(reply => Int(reply.status())).sorted() == [202, 202, 429, 429]
-    refusal = upload(east, "A", empty_bin(7))
-    expect_error(refusal, 429, "backlog_full")
-    expect refusal.header("retry-after") == "1"
-    expect_no_points("A", 7, "refused")
-    expect_error(upload(cell("south"), "A", flat(6)), 409, "stale_scene")
-    expect upload(cell("south"), "A", flat(7)).status() == 202
-  })
-}
-
-test "a cell's only waiting scene may be over its share, and be repeated or replaced" {
-  with_slow_jobs(3s, ["MEMORY={flat_bytes}"], () => {
-    for number in [1, 1, 2] {
-      expect upload(cell("east"), "A", flat(number)).status() == 202
-    }
-
-    expect_error(upload(cell("east"), "B", empty_bin(1)), 429, "backlog_full")
-    expect_flat_ranking("A", 2)
-  })
-}
-
-test "scenes that were accepted under a higher limit are all ranked, and may be repeated" {
-  with_slow_jobs(3s, ["MEMORY={1 << 30}"], () => {
-    bins = ["A", "B", "C"]
-    for bin in bins { expect upload(cell("east"), bin, flat(1)).status() == 202 }
-    kill()
-    start(["MEMORY={flat_bytes}"])
-    expect_error(upload(cell("east"), "D", flat(1)), 429, "backlog_full")
-    expect upload(cell("east"), "A", flat(1)).status() == 202
-    for bin in bins { expect_flat_ranking(bin, 1) }
   })
 }

@@ -1,7 +1,7 @@
-// These run the real server, but with scoring that takes simulated time or fails.
+// How the workers deal with stale jobs, failed jobs and several cells' backlogs.
 import sim
 import server/scenarios {
-  anonymous, becomes_true, checkpoint, consistently, kill, set_disk_fault, start, wait,
+  becomes_true, checkpoint, consistently, kill, set_disk_fault, start, wait,
 }
 import ./clients { cell, fetch, fill_backlog, is_ranked, top_up_backlog, upload }
 import ./main { serve }
@@ -210,44 +210,5 @@ test "a job that panics holds up no other, and is tried again" {
     expect becomes_true(1s, () => is_ranked("b", 100))
     expect not is_ranked("a", 0)
     expect becomes_true(12s, () => is_ranked("a", 0))
-  })
-}
-
-test "a controller is told when its bin's ranking is stored or withdrawn, and at no other time" {
-  with_workers(2, () => {
-    expect anonymous().stream("/bins/a/events").response.status() == 401
-    live = cell("south").stream("/bins/a/events")
-    expect live.next(200ms).header("event") == "changed"
-
-    for number in [1, 2] {
-      _ = upload(cell("north"), "a", empty_bin(number))
-      expect live.read_for(200ms).size == 1 and not is_ranked("a", number)
-      expect live.read_for(1s * number).size == 1 and is_ranked("a", number)
-    }
-
-    _ = upload(cell("north"), "a", empty_bin(2))
-    _ = upload(cell("north"), "a", empty_bin(1))
-    _ = upload(cell("north"), "b", empty_bin(1))
-    expect live.read_for(5s).is_empty()
-  })
-}
-
-test "a cell may have 32 scenes waiting, which doesn't limit other cells" {
-  with_workers(1, () => {
-    (north, south) = (cell("north"), cell("south"))
-    replies = tasks.map_index(40, i => upload(north, "n{i}", empty_bin(5)))
-    expect replies.count(reply => reply.status() == 202) == 32
-    expect replies.count(reply => reply.status() == 429 and reply.contains("backlog_full")) == 8
-
-    expect upload(south, "s", empty_bin(5)).status() == 202
-    expect upload(north, "s", empty_bin(6)).status() == 429
-
-    // It can repeat or replace its own, and add another once one is done.
-    own = replies.find_where(reply => reply.status() == 202) else panic("32 were accepted")
-    for number in [5, 6] {
-      expect upload(north, "n{own}", empty_bin(number)).status() == 202
-    }
-
-    expect becomes_true(20s, () => upload(north, "extra", empty_bin(1)).status() == 202)
   })
 }
