@@ -28,9 +28,13 @@ pub fn capture_of(layout: Layout, meters: fn(Int, Int) -> F64) -> Capture {
   Capture { layout, depths }
 }
 
-pub fn bare_floor(width: Int, height: Int) -> Capture {
-  capture_of(Layout { width, height }, (_, _) => 1.0)
+// Every pixel has this depth.
+pub fn level(layout: Layout, meters: F64 = 1.0) -> Capture {
+  depth = F16.from_f64(meters).bits().le_bytes()
+  Capture { layout, depths: List.filled_by(2 * layout.width * layout.height, at => depth[at % 2]) }
 }
+
+pub fn bare_floor(width: Int, height: Int) -> Capture { level(Layout { width, height }) }
 
 pub type Cell { api: web.Client, upload_limit: Duration? = none }
 
@@ -88,9 +92,11 @@ pub data Contents is Json { status: Text, items: List<Item>, rest: Rest? }
 
 pub fn Cell.contents(self, bin: Str) -> Contents { @api.get_json<Contents>("/bins/{bin}/items") }
 
-// The bin has to be at this scene all the while.
+// The bin has to be at this scene all the while. A long wait fetches less often, since a fetch
+// takes memory that a full server may need for the ranking.
 pub fn Cell.wait_until_ranked(self, bin: Str, number: Int, limit: Duration) {
   deadline = Clock.monotonic() + limit
+  var pause = 5ms
   loop {
     found = @ranking(bin)
     if found.scene != number {
@@ -99,7 +105,8 @@ pub fn Cell.wait_until_ranked(self, bin: Str, number: Int, limit: Duration) {
 
     if found.status == "ranked" { return }
     if Clock.monotonic() > deadline { panic("bin {bin} wasn't ranked within {limit}") }
-    _ = tasks.sleep(5ms)
+    _ = tasks.sleep(pause)
+    pause = min(pause * 2, 50ms)
   }
 }
 
