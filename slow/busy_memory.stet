@@ -9,4 +9,5 @@ fn main() {
   loads.replace_rankings_with_huge_scenes("512M", cells: 8)
   loads.crowd_another_cell("256M", 30s)
   loads.crowd_another_cell("512M", 30s)
+  loads.replace_a_small_scene_with_too_large_a_one()
 }

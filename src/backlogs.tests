@@ -1,8 +1,8 @@
 // When a cell is full: at 32 waiting scenes, or at its share of the memory.
 import tasks
-import server/scenarios { becomes_true, kill, start }
+import server/scenarios { becomes_true, kill, start, wait }
 import ./clients { cell, expect_error, expect_flat_ranking, expect_no_points, upload }
-import ./samples { empty_bin, flat }
+import ./samples { empty_bin, flat, square }
 import ./servers { with_slow_jobs }
 
 with scenarios
@@ -54,6 +54,22 @@ test "a cell's only waiting scene may be over its share, and be repeated or repl
 
     expect_error(upload(cell("east"), "B", empty_bin(1)), 429, "backlog_full")
     expect_flat_ranking("A", 2)
+  })
+}
+
+// `flat` takes a sixteenth of this limit, as the largest scene does of 256M.
+test "a scene that would pass the share drops the one that it replaces, and may be sent again" {
+  with_slow_jobs(3s, ["MEMORY={16 * flat_bytes}", "WORKERS=1"], () => {
+    east = cell("east")
+    expect upload(east, "A", flat(1)).status() == 202
+    expect upload(east, "B", flat(1, square)).status() == 202
+    expect_error(upload(east, "B", flat(2)), 429, "backlog_full")
+
+    expect_flat_ranking("A", 1)
+    wait(5s)
+    expect_no_points("B", 2, "refused")
+    expect upload(east, "B", flat(2)).status() == 202
+    expect_flat_ranking("B", 2)
   })
 }
 

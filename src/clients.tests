@@ -59,3 +59,10 @@ pub fn expect_flat_ranking(bin: Str, number: Int) {
   expect reply.int_at("candidates.size") == 117
   expect reply.json_at("candidates.0") == `{"row":24,"column":24,"score":406}`
 }
+
+// The head of the north cell's upload to bin a, for a test that sends the body itself or not at
+// all. `framing` is the header that says how the body's end is found.
+pub fn upload_head(number: Int, width: Int, height: Int, framing: Str) -> Text {
+  "PUT /bins/a/scenes/{number}?width={width}&height={height}&margin=0 HTTP/1.1\r\n"
+    + "host: 127.0.0.1\r\nauthorization: Bearer [REDACTED]\r\n{framing}\r\n\r\n"
+}

@@ -4,7 +4,7 @@ import runtime
 import server/scenarios {
   becomes_true, checkpoint, power_loss, send_sigterm, set_disk_fault, start, write,
 }
-import ./clients { cell, is_ranked, rank_in, upload }
+import ./clients { cell, is_ranked, rank_in, upload, upload_head }
 import ./samples { empty_bin, flat, tiny }
 import ./scenes { Layout }
 import ./servers { with_server }
@@ -14,8 +14,7 @@ with scenarios
 test "a body over 16 MiB gets 413 before it's sent, and doesn't use up its number" {
   with_server(() => {
     _ = upload(cell("north"), "a", empty_bin(1))
-    head = "PUT /bins/a/scenes/2?width=4096&height=2048&margin=0 HTTP/1.1\r\nhost: 127.0.0.1\r\n"
-      + "authorization: Bearer [REDACTED]\r\ncontent-length: 16777217\r\n\r\n"
+    head = upload_head(2, 4096, 2048, "content-length: 16777217")
     expect write("camera", head, 2s)[0].status() == 413
     expect is_ranked("a", 1)
     expect upload(cell("north"), "a", empty_bin(2)).status() == 202
@@ -91,8 +90,7 @@ test "a disk error isn't a lack of room, so its bin keeps its ranking" {
 test "an upload that a shutdown cuts off doesn't delay it, or change its bin" {
   with_server(() => {
     _ = upload(cell("north"), "a", empty_bin(1))
-    head = "PUT /bins/a/scenes/2?width=640&height=480&margin=0 HTTP/1.1\r\nhost: 127.0.0.1\r\n"
-      + "authorization: Bearer [REDACTED]\r\ncontent-length: 614400\r\n\r\n"
+    head = upload_head(2, 640, 480, "content-length: 614400")
     expect write("camera", head, 1s)[0].end is :gave_up
 
     since = checkpoint()

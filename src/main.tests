@@ -1,12 +1,13 @@
 // The server as a whole: how it starts, and that a scene is ranked through races and faults.
+import io
 import tasks
 import server/scenarios {
   anonymous, becomes_true, checkpoint, count_writes_containing, kill, power_loss, start, wait,
 }
 import ./clients { cell, expect_error, fetch, is_ranked, rank_in, upload }
-import ./samples { empty_bin, flat, scene_of, tiny }
+import ./samples { empty_bin, flat, scene_of, square, tiny }
 import ./scenes { Layout, Scene, SceneNumber }
-import ./servers { with_server }
+import ./servers { cell_tokens, with_server }
 
 with scenarios
 
@@ -43,6 +44,19 @@ test "the server doesn't start with a short token, or show it, or touch its data
     start(["CELL_TOKENS=east:[REDACTED]"])
     east = anonymous().with_header("authorization", "Bearer [REDACTED]")
     expect east.get("/bins/a/ranking").text_at("status") == "ranked"
+  })
+}
+
+test "the server only starts with 1 to 1,024 workers, and otherwise makes no data folder" {
+  scenarios.run(main, autostart: false, settings: [cell_tokens, "DATA=fresh"], () => {
+    since = checkpoint()
+    start(["WORKERS={each("0", "1025", "two")}"])
+    expect since.exit_codes() == [2] and since.was_logged("WORKERS")
+    expect not io.exists("fresh")
+
+    start(["WORKERS=1024"])
+    rank_in("a", flat(1, square))
+    expect io.exists("fresh")
   })
 }
 

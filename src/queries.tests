@@ -1,8 +1,8 @@
 // How an upload's query is read. filling.tests tries the values of `fill_holes`.
 import random
 import server/scenarios { becomes_true }
-import ./clients { cell, is_ranked, rank_in }
-import ./samples { empty_bin, flat, tiny }
+import ./clients { cell, fetch, is_ranked, rank_in }
+import ./samples { empty_bin, flat, square, tiny }
 import ./scenes { Layout }
 import ./servers { with_server }
 
@@ -94,5 +94,16 @@ test "an upload with any other name in its query gets 400, which names it" (text
     refused = cell("north").call_with_bytes("PUT", path, empty_bin(1).depths)
     expect refused.status() == 400 and refused.text_at("message").contains(name)
     expect cell("north").get("/bins/a/ranking").status() == 404
+  })
+}
+
+test "the 400 gives only the first unknown name, even after a bad value" {
+  with_server(() => {
+    path = "/bins/a/scenes/1?width=0&zoom=2&angle=3"
+    refused = cell("north").call_with_bytes("PUT", path, flat(1, square).depths)
+    message = refused.text_at("message")
+    expect refused.status() == 400 and message.contains("zoom")
+    expect not message.contains("angle") and not message.contains("width")
+    expect fetch("a", "ranking").status() == 404
   })
 }

@@ -1,7 +1,7 @@
 import random
 import ./plain
 import ./rankings
-import ./samples { Block, bin_with, cluttered_bin, scene_of }
+import ./samples { Block, bin_with, cluttered_bin, hole, scene_of }
 
 // The point (20, 20) has full clearance here, and all 24 of its neighbors.
 const roomy = Layout { width: 41, height: 41, margin: 2, cup_radius: 2 }
@@ -126,6 +126,22 @@ test "a neighbor is a stray if it's 20 mm deeper than the point and each of the 
     scene = bin_with([pixel_at(20, 28, right), pixel_at(20, 12, left)], layout)
     expect score_at(scene, 20, 20) == score
   }
+}
+
+test "a stray has to be 20 mm deeper than the point, even if the other neighbor is nearer" {
+  layout = Layout { width: 21, height: 9, margin: 0, cup_radius: 4 }
+  (far, score) = each((1.01953125, 531), (1.0205078125, 300))
+  scene = bin_with([pixel_at(4, 4, 0.9990234375), pixel_at(4, 20, far)], layout)
+  expect score_at(scene, 4, 12) == score
+}
+
+test "a filled pixel can be a stray, or keep another neighbor from being one" {
+  fill_holes = each(false, true)
+  layout = Layout { width: 41, height: 41, margin: 0, cup_radius: 4, fill_holes }
+  pit: List<Block> = [(19, 21, 28, 28, 1.5), (20, 20, 27, 29, 1.5), hole(20, 28)]
+  expect score_at(bin_with(pit, layout), 20, 20) == 400
+  expect score_at(bin_with(pit + [pixel_at(20, 12, 1.5)], layout), 20, 20)
+    == if fill_holes { 900 } else { 400 }
 }
 
 test "a point's only neighbor is never a stray" {

@@ -1,9 +1,11 @@
 // Which uploads are accepted, by who sends them and by their scene numbers.
 import random
-import server/scenarios { anonymous, becomes_true, kill, start, wait }
-import ./clients { cell, expect_error, is_ranked, upload }
+import server/scenarios {
+  Reply, anonymous, becomes_true, close, kill, start, wait, write, write_bytes,
+}
+import ./clients { cell, expect_error, fetch, is_ranked, rank_in, upload, upload_head }
 import ./samples { empty_bin, flat, square, tiny }
-import ./scenes { Layout }
+import ./scenes { Layout, SceneNumber }
 import ./servers { with_server }
 
 with scenarios
@@ -105,6 +107,59 @@ test "an upload has the same reply and effect with any idempotency key as with n
       wait(100ms)
       expect sender.get("/bins/keyed/ranking").body.replace("keyed", "plain")
         == sender.get("/bins/plain/ranking").body
+    }
+  })
+}
+
+// Sends the start of a 20 × 20 floor in chunks of these sizes, with no Content-Length.
+fn upload_in_chunks(number: SceneNumber, sizes: [Int]) -> Reply {
+  scene = flat(number, square)
+  depths = scene.depths.utf8() else panic("both bytes of 1.0 are ASCII")
+  var request = upload_head(number, 20, 20, "transfer-encoding: chunked"), sent = 0
+  for size in sizes {
+    request.add("{size.hex(1)}\r\n{depths[sent..sent + size]}\r\n")
+    sent += size
+  }
+
+  write("camera{number}", request + "0\r\n\r\n", 1s)[0]
+}
+
+test "a scene that's sent in chunks is the same as in one piece, and needs the right size too" {
+  with_server(() => {
+    expect upload_in_chunks(1, [301, 499]).status() == 202
+    expect becomes_true(1s, () => is_ranked("a", 1))
+    expect fetch("a", "ranking").int_at("candidates.size") == 9
+    expect upload(cell("north"), "a", flat(1, square)).status() == 202
+
+    expect_error(upload_in_chunks(2, [301, 497]), 400, "wrong_size")
+    expect is_ranked("a", 1)
+  })
+}
+
+test "an upload whose cell hangs up halfway changes nothing, and doesn't use up its number" {
+  with_server(() => {
+    rank_in("a", flat(1, square))
+    head = upload_head(3, 20, 20, "content-length: 800")
+    expect write_bytes("camera", concat([head, flat(3, square).depths[..400]]), 1s).end is :gave_up
+    close("camera")
+
+    wait(5s)
+    expect is_ranked("a", 1)
+    expect upload(cell("north"), "a", flat(2, square)).status() == 202
+  })
+}
+
+test "a bin's id is decoded and keeps its capitals, and one that a path can't hold gets 400" {
+  with_server(() => {
+    north = cell("north")
+    expect upload(north, "A7", flat(5, square)).status() == 202
+    expect upload(north, "a7", flat(1, square)).status() == 202
+    expect_error(upload(north, "%417", flat(4, square)), 409, "stale_scene")
+
+    accepted = upload(north, "B%C3%A4%207%3B1", flat(1, square))
+    expect accepted.status() == 202 and accepted.text_at("bin") == "Bä 7;1"
+    for id in ["a;b", "..", "a%00b", "%FF"] {
+      expect upload(north, id, flat(1, square)).status() == 400
     }
   })
 }

@@ -102,3 +102,19 @@ pub fn repeat_and_replace_a_huge_scene(memory: Setting) {
     cell.wait_until_ranked("A", 2, 1m)
   })
 }
+
+// One huge scene is in a cell's share, but not two. A takes long enough to score for both of B's
+// scenes to arrive meanwhile.
+pub fn replace_a_small_scene_with_too_large_a_one() {
+  (cell, capture) = (patient_cell(0), huge())
+  server.with_memory("256M", "outgrown", workers: "1", () => {
+    cell.expect_upload("A", 1, capture)
+    cell.expect_upload("B", 1, bare_floor(20, 20))
+    cell.expect_upload("B", 2, capture, status: 429)
+
+    cell.wait_until_ranked("A", 1, 1m)
+    cell.expect_bin("B", 2, "refused")
+    cell.expect_upload("B", 2, capture)
+    cell.wait_until_ranked("B", 2, 1m)
+  })
+}

@@ -30,13 +30,13 @@ pub fn stop(running: exec.Child) {
 
 pub fn kill(running: exec.Child) { _ = exec.stop(running, :kill, 0s) }
 
-// Runs `load` on a server with this memory limit and four workers. Its data is in a new folder,
-// which is named after `name` and the limit.
-pub fn with_memory<E>(memory: Setting, name: Setting, load: fn() fails E) {
+// Runs `load` on a server with this memory limit. Its data is in a new folder, which is named
+// after `name` and the limit.
+pub fn with_memory<E>(memory: Setting, name: Setting, workers: Setting = "4", load: fn() fails E) {
   variables = [
     exec.EnvVar { name: "STET_MEMORY", value: memory },
     exec.EnvVar { name: "DATA", value: "{name}-{memory}" },
-    exec.EnvVar { name: "WORKERS", value: "4" },
+    exec.EnvVar { name: "WORKERS", value: workers },
   ]
 
   running = start(variables, log: :default)
