@@ -2,13 +2,13 @@
 import error
 import json { Json }
 import settings
-import url
 import server/http { Accepted, Order, Reply, Request, Response, SignedIn }
 import server/updates
 import server/verbs { Verbs }
 import ./items { Item, Rest }
+import ./queries { Declared, declared_layout }
 import ./refusals
-import ./scenes { CupRadius, FloorMillimeters, Layout, Margin, Scene, SceneNumber, Side }
+import ./scenes { Scene, SceneNumber }
 import ./state { Bin, BinId, Waiting, database }
 
 pub fn add_routes(edit router: http.Router<Text>) {
@@ -19,34 +19,6 @@ pub fn add_routes(edit router: http.Router<Text>) {
   router.read("GET /bins/:bin/ranking", show_ranking)
   router.read("GET /bins/:bin/items", show_items)
   router.stream("GET /bins/:bin/events", watch_ranking)
-}
-
-// It's text, since an Int would also take spellings such as `01`.
-type Switch = Text where it == "0" or it == "1", "must be 0 or 1"
-
-data Declared {
-  width: Side,
-  height: Side,
-  margin: Margin,
-  cup_radius: CupRadius = 4,
-  floor_mm: FloorMillimeters?,
-  fill_holes: Switch = "0",
-}
-
-Declared is http.Query { null_is_none = false }  // So an empty `floor_mm=` gets 400.
-
-// The library ignores other names, so a misspelled `cup_radius` would get the default. They're
-// looked for first, since a misspelled `width` would only be reported as a missing one.
-fn declared_layout(request: Request, declared: http.Later<Declared>) -> Layout {
-  (_, query) = request.target().cut('?')
-  for param in url.parse_query(query else "") {
-    if param.name is not "width" | "height" | "margin" | "cup_radius" | "floor_mm" | "fill_holes" {
-      fail error.with_field(error.bad_request("an upload has no such parameter"), param.name)
-    }
-  }
-
-  Declared { width, height, margin, cup_radius, floor_mm, fill_holes } = declared.read()
-  Layout { width, height, margin, cup_radius, floor_mm, fill_holes: fill_holes == "1" }
 }
 
 pub data MemoryLimit { bytes: Size }
