@@ -1,102 +1,17 @@
-// The routes. Any cell that's signed in may use any bin.
+// The routes that show a bin to its controllers. Any cell that's signed in may read any bin.
 import error
 import json { Json }
-import settings
-import server/http { Accepted, Order, Reply, Request, Response, SignedIn }
+import server/http { Request, SignedIn }
 import server/updates
 import server/verbs { Verbs }
 import ./items { Item, Rest }
-import ./queries { Declared, declared_layout }
-import ./refusals
-import ./scenes { Scene, SceneNumber }
-import ./state { Bin, BinId, Waiting, database }
+import ./scenes { SceneNumber }
+import ./state { Bin, BinId, database }
 
 pub fn add_routes(edit router: http.Router<Text>) {
-  router.with(http.Options { max_body: scenes.max_bytes }, group => {
-    group.write("PUT /bins/:bin/scenes/:number", upload)
-  })
-
   router.read("GET /bins/:bin/ranking", show_ranking)
   router.read("GET /bins/:bin/items", show_items)
   router.stream("GET /bins/:bin/events", watch_ranking)
-}
-
-pub data MemoryLimit { bytes: Size }
-
-data Uploaded is Json { bin: Text, scene: SceneNumber }
-
-fn upload(
-  cell: SignedIn<Text>,
-  request: Request,
-  bin: BinId,
-  number: SceneNumber,
-  declared: http.Later<Declared>,
-  body: http.Body,
-) -> Response {
-  layout = declared_layout(request, declared)
-  scene = request.compute(() => {
-    parsed = Scene.from_upload(number, layout, body.bytes)
-      else fail error.bad_request("the body needs two bytes for each pixel", code: "wrong_size")
-    Frozen.of(parsed)
-  })
-
-  // A bin never goes back, so this needs no change, which could be stopped for lack of memory.
-  if database.state().newest_number(bin) is some(newest) and number < newest { fail stale(newest) }
-
-  memory_limit = settings.Given<MemoryLimit>.get().bytes
-  database.write(request, cell, (state, tx) => {
-    waiting = Waiting { cell: tx.user_id, received_at: tx.now, scene }
-    match state.receive(bin, waiting, memory_limit) {
-      :accepted | :repeated => Accepted(Uploaded { bin, scene: number }).respond()
-      :number_reused => fail error.conflict("another scene has that number", code: "number_reused")
-      :stale(newest) => fail stale(newest)
-      :backlog_full =>
-        fail error.new(429, "this cell has too many scenes waiting", code: "backlog_full")
-    }
-  }) catch e {
-    // A write that's refused saves nothing, so this takes a change of its own. If that fails, the
-    // cell gets its error and not the 429.
-    if e.status == 429 { refusals.save(bin, number) }
-    fail e
-  }
-}
-
-fn stale(newest: SceneNumber) -> error.Error {
-  error.conflict("the bin is at scene {newest}", code: "stale_scene")
-}
-
-// Answers each request as usual, but notes an upload's bin and number before its body is read.
-pub data NotingRefusals {}
-
-pub NotingRefusals is Order<Text> {
-  fn answer(self, edit arrived: http.Arrived<Text>, steps: http.OrderSteps<Text>) -> Response {
-    usual = http.UsualOrder {}
-    (bin, number) = announced_scene(edit arrived) else return usual.answer(edit arrived, steps)
-    refusals.save_if_out_of_room(bin, number, () => usual.answer(edit arrived, steps))
-  }
-}
-
-// Returns none unless this is a cell's upload, and all that comes before its body is well formed.
-fn announced_scene(edit arrived: http.Arrived<Text>) -> (BinId, SceneNumber)? {
-  if arrived.request().method != "PUT" { return none }
-
-  {
-    arrived.require_path()
-    route = arrived.require_route()
-    arrived.require_caller()
-    request = arrived.request()
-    layout = declared_layout(request, request.any_sent().read<http.Later<Declared>>())
-
-    // A body that's sent in chunks has no length, and is taken to have the right one.
-    size = 2 * layout.width * layout.height
-    if size > scenes.max_bytes { return none }
-    if request.header("content-length") is some(length) and length.to_int() != size { return none }
-
-    [("bin", bin), ("number", number)] = arrived.values(route) else return none
-    (try BinId.of(bin), try SceneNumber.of(try number.to_int()))
-  } catch _ {
-    none  // The usual order finds the same fault, and answers it.
-  }
 }
 
 type Status = scoring | ranked | refused

@@ -1,7 +1,7 @@
 // Scores the depth scenes that picking cells upload, and keeps each bin's ranked grasp points.
-// bins.stet has the routes, state.stet the data, and workers.stet the background jobs, which call
-// rankings.stet, scoring.stet and items.stet. refusals.stet records the scenes that there was no
-// room for. NOTES.md lists what must always hold.
+// uploads.stet takes scenes, and refusals.stet records those that there's no room for. state.stet
+// has the data, and bins.stet shows it. workers.stet runs the background jobs, which call
+// rankings.stet, scoring.stet and items.stet. NOTES.md lists what must always hold.
 
 import cores
 import error
@@ -21,6 +21,7 @@ import ./starts { Starts }
 import ./state { database }
 import ./tokens
 import ./turns { Turns }
+import ./uploads
 import ./workers
 
 // CELL_TOKENS lists the cells, as name:token pairs, and WORKERS is how many scenes are scored at
@@ -48,7 +49,7 @@ pub fn serve(
   // Check the settings first, since opening the data may upgrade it, and that can't be undone.
   http_config.validate(host)
   with saved_state.Store = database.open(store_options),
-      settings.Given = settings.give(bins.MemoryLimit { bytes: memory_limit }),
+      settings.Given = settings.give(uploads.MemoryLimit { bytes: memory_limit }),
       refusals.ToSave = work_queue.new(refusals.queue_capacity),
       workers.Jobs = work_queue.new(workers.queue_capacity),
       workers.Queued = Turns.new(),
@@ -61,6 +62,7 @@ pub fn serve(
         request => auth.by_token(request.bearer(), cells),
         http.coded_errors,
         router => {
+          uploads.add_routes(edit router)
           bins.add_routes(edit router)
           router.health("/healthz", () => true)
           router.background(() => refusals.run())
@@ -69,7 +71,7 @@ pub fn serve(
           router.background(() => workers.run(worker_count, rank))
         },
         store: database.upkeep(),
-        order: bins.NotingRefusals {},
+        order: refusals.RecordingOrder {},
       )
     })
   }

@@ -1,17 +1,23 @@
 // A scene that's turned away for lack of room has still been received. Its bin's items have moved,
-// so its number is saved, which withdraws the bin's older scene or ranking.
+// so its number is saved before the cell is told, which withdraws the bin's older scene or ranking.
+//
+// There are two kinds of refusal, and both end in `save`:
+// - The cell is full, and gets 429. The request saves the number, in `record_if_cell_is_full`.
+// - The server is short of memory or disk, and the cell gets a 5xx. The request may not be able to
+//   go on, so `RecordingOrder` has the number saved by `run`, in the background.
 import error
 import runtime
 import serving
 import tasks
-import server/http { Response }
+import server/http { Order, Response }
 import server/rules
 import server/work_queue
+import ./queries { Declared, declared_layout }
 import ./scenes { SceneNumber }
 import ./state { BinId, database }
 
 // Returns once the bin is at this number or a higher one, on disk.
-pub fn save(bin: BinId, number: SceneNumber) {
+fn save(bin: BinId, number: SceneNumber) {
   database.change(rules.no_caller(), (state, tx) => {
     // New bins mustn't use up the last of the room, which rankings and withdrawals need.
     if state.bins.has(bin) { tx.allow_when_full() }
@@ -23,25 +29,66 @@ pub fn save(bin: BinId, number: SceneNumber) {
   serving.restart_side_effects()
 }
 
-// Answers an upload, and if there's no room for it, saves its number before the cell is told.
+// A write that's refused saves nothing, so the number takes a change of its own. If that fails, the
+// cell gets its error and not the 429.
+pub fn record_if_cell_is_full(
+  bin: BinId,
+  number: SceneNumber,
+  write: fn() -> Response fails error.Error,
+) -> Response {
+  write() catch e {
+    if e.status == 429 { save(bin, number) }
+    fail e
+  }
+}
+
+// Answers each request in the usual order, and records each upload that the server has no room for.
 //
 // A request that runs out of memory is stopped without running any `catch`, often before its
 // handler has begun. Only a cleanup runs then, and it isn't allowed to save, so it asks `run` to.
-pub fn save_if_out_of_room(
-  bin: BinId,
-  number: SceneNumber,
-  answer: fn() -> Response fails error.Error,
-) -> Response {
-  unanswered = Unanswered { bin, number }
-  response = answer() catch e {
-    // One that ran out of time may have been waiting for room, but these weren't turned away.
-    is_cut_off = tasks.cancel_reason() is some(reason) and reason is not :timed_out
-    if is_cut_off or not is_lack_of_room(e) { unanswered.cancel_cleanup() }
-    fail e
-  }
+pub data RecordingOrder {}
 
-  unanswered.cancel_cleanup()
-  response
+unique type Unanswered { bin: BinId, number: SceneNumber } cleanup ask_to_save(bin, number)
+
+pub RecordingOrder is Order<Text> {
+  fn answer(self, edit arrived: http.Arrived<Text>, steps: http.OrderSteps<Text>) -> Response {
+    usual = http.UsualOrder {}
+    (bin, number) = announced_scene(edit arrived) else return usual.answer(edit arrived, steps)
+
+    unanswered = Unanswered { bin, number }
+    response = usual.answer(edit arrived, steps) catch e {
+      // One that ran out of time may have been waiting for room, but these weren't turned away.
+      is_cut_off = tasks.cancel_reason() is some(reason) and reason is not :timed_out
+      if is_cut_off or not is_lack_of_room(e) { unanswered.cancel_cleanup() }
+      fail e
+    }
+
+    unanswered.cancel_cleanup()
+    response
+  }
+}
+
+// Returns none unless this is a cell's upload, and all that comes before its body is well formed.
+fn announced_scene(edit arrived: http.Arrived<Text>) -> (BinId, SceneNumber)? {
+  if arrived.request().method != "PUT" { return none }
+
+  {
+    arrived.require_path()
+    route = arrived.require_route()
+    arrived.require_caller()
+    request = arrived.request()
+    layout = declared_layout(request, request.any_sent().read<http.Later<Declared>>())
+
+    // A body that's sent in chunks has no length, and is taken to have the right one.
+    size = 2 * layout.width * layout.height
+    if size > scenes.max_bytes { return none }
+    if request.header("content-length") is some(length) and length.to_int() != size { return none }
+
+    [("bin", bin), ("number", number)] = arrived.values(route) else return none
+    (try BinId.of(bin), try SceneNumber.of(try number.to_int()))
+  } catch _ {
+    none  // The usual order finds the same fault, and answers it.
+  }
 }
 
 // The library has several statuses and causes for low memory, so this leaves out only what's known
@@ -54,8 +101,6 @@ fn is_lack_of_room(failure: error.Error) -> Bool {
 fn is_disk_error(failure: error.Error) -> Bool {
   failure.status == 503 and failure.cause is :other | :unknown
 }
-
-unique type Unanswered { bin: BinId, number: SceneNumber } cleanup ask_to_save(bin, number)
 
 pub locked port ToSave = work_queue.Queue<(BinId, SceneNumber), ()>
 
