@@ -14,7 +14,8 @@ pub fn add_routes(edit router: http.Router<Text>) {
   router.stream("GET /bins/:bin/events", watch_ranking)
 }
 
-type Status = scoring | ranked | refused
+// Only the items route gives `no_floor`, in place of `ranked`.
+type Status = scoring | ranked | refused | no_floor
 
 fn status_of(stored: Bin) -> Status {
   match stored {
@@ -47,26 +48,17 @@ fn reply_for(bin: BinId, stored: Bin) -> RankingReply {
   }
 
   (scene, status) = (stored.scene_number(), status_of(stored))
-  match stored {
-    :waiting(_) | :refused(_) => RankingReply { bin, scene, status, candidates: [] }
-    :ranked(ranked) => {
-      candidates = ranked.ranking.candidates.map(it => Point {
-        row: it.row,
-        column: it.column,
-        score: it.score,
-      })
+  :ranked(ranked) = stored else return RankingReply { bin, scene, status, candidates: [] }
+  candidates =
+    ranked.ranking.candidates.map(it => Point { row: it.row, column: it.column, score: it.score })
 
-      RankingReply { bin, scene, status, candidates }
-    }
-  }
+  RankingReply { bin, scene, status, candidates }
 }
-
-type ItemsStatus = scoring | ranked | refused | no_floor
 
 data ItemsReply {
   bin: Text,
   scene: SceneNumber,
-  status: ItemsStatus,
+  status: Status,
   items: List<Item> = [],
   rest: Rest? = none,
 }
@@ -87,18 +79,14 @@ fn items_reply_for(bin: BinId, stored: Bin) -> ItemsReply {
       :scoring => result.status is :scoring
       :refused => result.status is :refused
       :ranked => result.status is :no_floor
+      :no_floor => false
     }
   }
 
-  scene = stored.scene_number()
-  match stored {
-    :waiting(_) => ItemsReply { bin, scene, status: :scoring }
-    :refused(_) => ItemsReply { bin, scene, status: :refused }
-    :ranked(ranked) => {
-      contents = ranked.ranking.contents else return ItemsReply { bin, scene, status: :no_floor }
-      ItemsReply { bin, scene, status: :ranked, items: contents.items, rest: contents.rest }
-    }
-  }
+  (scene, status) = (stored.scene_number(), status_of(stored))
+  :ranked(ranked) = stored else return ItemsReply { bin, scene, status }
+  contents = ranked.ranking.contents else return ItemsReply { bin, scene, status: :no_floor }
+  ItemsReply { bin, scene, status, items: contents.items, rest: contents.rest }
 }
 
 // A controller may start listening before the bin's first scene. A bin never returns to an earlier
