@@ -17,7 +17,7 @@ import ./bins
 import ./rankings { Ranking }
 import ./refusals
 import ./scenes { Scene }
-import ./starts { Starts }
+import ./places { Places }
 import ./state { database }
 import ./tokens
 import ./turns { Turns }
@@ -51,9 +51,9 @@ pub fn serve(
   with saved_state.Store = database.open(store_options),
       settings.Given = settings.give(uploads.MemoryLimit { bytes: memory_limit }),
       refusals.ToSave = work_queue.new(refusals.queue_capacity),
-      workers.Jobs = work_queue.new(workers.queue_capacity),
-      workers.Queued = Turns.new(),
-      workers.Started = Starts.new() {
+      workers.TurnQueue = work_queue.new(workers.queue_capacity),
+      workers.CellTurns = Turns.new(),
+      workers.BinPlaces = Places.new() {
     cores.each(config.core_count(port), _ => {
       http.serve(
         host,

@@ -1,5 +1,9 @@
 // Scores waiting scenes in the background.
 //
+// A job scores one scene. A turn is a cell's chance to start one job, and turns.stet gives each
+// busy cell one at a time. A place is where a bin stands in line for its cell's turns
+// (places.stet).
+//
 // The work queue shares the workers between cells, but it's only in memory. So uploads don't add to
 // it. It's fed from the store's waiting scenes, and a restart or a failed job loses nothing.
 import cores
@@ -10,15 +14,15 @@ import server/rules
 import server/work_queue
 import ./rankings { Ranking }
 import ./scenes { Scene }
-import ./starts { Starts }
+import ./places { Places }
 import ./state { Job, database }
 import ./turns { Turn, Turns }
 
-pub locked port Jobs = work_queue.Queue<Turn, ()>
-pub locked port Queued = Turns { ask, arrive, forget_if_any_lost }
-pub locked port Started = Starts { is_due, take_turn, leave_line, forget_ended }
+pub locked port TurnQueue = work_queue.Queue<Turn, ()>
+pub locked port CellTurns = Turns { ask, arrive, forget_if_any_lost }
+pub locked port BinPlaces = Places { is_due, start_job, leave_line, forget_unless_waiting }
 
-// A cell only needs one place.
+// A cell only has one turn in the queue.
 pub const queue_capacity = 1_000_000
 
 // Runs until the server stops.
@@ -26,9 +30,9 @@ pub fn feed_queue() {
   while not tasks.is_canceled() {
     waiting = database.state().waiting_jobs()
     now = Clock.monotonic()
-    Started.forget_ended(waiting, now)
+    BinPlaces.forget_unless_waiting(waiting, now)
     for job in waiting {
-      if Started.is_due(job, now) { queue_turn(job.cell) }
+      if BinPlaces.is_due(job, now) { queue_turn(job.cell) }
     }
 
     news = database.watch(state => state.waiting_jobs() != waiting)
@@ -39,24 +43,24 @@ pub fn feed_queue() {
 // Runs until the server stops. A turn that's just reaching a worker looks lost too, which gives
 // each cell a spare one, so this doesn't look often.
 pub fn recover_lost_turns() {
-  while tasks.sleep(10s) is :woke { Queued.forget_if_any_lost(Jobs.waiting()) }
+  while tasks.sleep(10s) is :woke { CellTurns.forget_if_any_lost(TurnQueue.waiting()) }
 }
 
 fn queue_turn(cell: Text) {
-  turn = Queued.ask(cell) else return
+  turn = CellTurns.ask(cell) else return
   runtime.set_tenant(turn.tenant)
-  work_queue.add(Jobs, turn)
+  work_queue.add(TurnQueue, turn)
 }
 
 // Runs `count` workers until the server stops.
 pub fn run(count: Int, rank: concurrent fn(Frozen<Scene>) -> Ranking fails error.Error) {
-  tasks.each_index(count, _ => work_queue.worker(Jobs, turn => {
-    Queued.arrive(turn)
+  tasks.each_index(count, _ => work_queue.worker(TurnQueue, turn => {
+    CellTurns.arrive(turn)
     waiting = database.state().waiting_jobs_of(turn.cell)
-    job = Started.take_turn(waiting, Clock.monotonic()) else return
+    job = BinPlaces.start_job(waiting, Clock.monotonic()) else return
     queue_turn(turn.cell)  // Another worker may be free for the cell's next scene.
     scene = database.state().waiting_scene(job.bin, job.scene_number) else return
-    if save(job, rank(scene)) { Started.leave_line(job) }
+    if save(job, rank(scene)) { BinPlaces.leave_line(job) }
   }))
 }
 
