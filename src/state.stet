@@ -111,10 +111,23 @@ pub fn State.receive(edit self, id: BinId, upload: Waiting, memory_limit: Size) 
     }
   }
 
-  if not @has_room(id, upload.cell) { return :backlog_full }
-  if not @fits_share(id, upload, memory_limit) { return :backlog_full }
+  if @is_cell_full(id, upload, memory_limit) { return :backlog_full }
   @bins.put(id, :waiting(upload))
   :accepted
+}
+
+// Whether this scene would give its cell too many waiting, or more than its share of the memory. A
+// scene of the cell's own that it replaces doesn't count. A cell with nothing else waiting can
+// always send a scene, however large.
+fn State.is_cell_full(self, id: Str, upload: Waiting, memory_limit: Size) -> Bool {
+  var other_bytes: Int = @bins.sum_by(it => it.waiting_for, upload.cell)
+  if @bins.get(id) is some(:waiting(replaced)) and replaced.cell == upload.cell {
+    other_bytes -= replaced.scene.depths.size
+  } else if @bins.count_by(it => it.waiting_for, upload.cell) >= max_waiting_per_cell {
+    return true
+  }
+
+  other_bytes != 0 and other_bytes + upload.scene.depths.size > memory_limit / memory_shares
 }
 
 // Records that there was no room for the bin's scene with this number.
@@ -141,17 +154,6 @@ pub fn State.newest_number(self, id: Str) -> SceneNumber? {
   @bins.read(id, bin => bin.scene_number())
 }
 
-// What all cells' waiting scenes take.
-pub fn State.waiting_bytes(self) -> Int {
-  var bytes = 0
-  for row in @bins.all_by(it => it.waiting_since) {
-    :waiting(waiting) = row.value() else panic("only waiting bins are in this index")
-    bytes += waiting.scene.depths.size
-  }
-
-  bytes
-}
-
 // How many of the cell's scenes are waiting.
 spec fn State.backlog(self, cell: Text) -> Int {
   @bins.rows_with(it => it.waiting_for, cell).size()
@@ -165,46 +167,40 @@ spec fn Bin.bytes_for(self, cell: Text) -> Int {
   if waiting.cell == cell { waiting.scene.depths.size } else { 0 }
 }
 
-// A cell that's at its limit may still replace a scene of its own, which takes no extra place.
-fn State.has_room(self, id: Str, cell: Str) -> Bool {
-  replaces_own = @bins.get(id) is some(:waiting(waiting)) and waiting.cell == cell
-  replaces_own or @bins.count_by(it => it.waiting_for, cell) < max_waiting_per_cell
+// For a bin that was found by one of `BinIndexes`.
+fn Bin.into_waiting(take self) -> Waiting {
+  :waiting(waiting) = take self else panic("only waiting bins are indexed")
+  waiting
 }
 
-// A cell with nothing else waiting can always send a scene, however large.
-fn State.fits_share(self, id: Str, upload: Waiting, memory_limit: Size) -> Bool {
-  var others: Int = @bins.sum_by(it => it.waiting_for, upload.cell)
-  if @bins.get(id) is some(:waiting(replaced)) and replaced.cell == upload.cell {
-    others -= replaced.scene.depths.size
+// What all cells' waiting scenes take.
+pub fn State.waiting_bytes(self) -> Int {
+  var bytes = 0
+  for row in @bins.all_by(it => it.waiting_since) {
+    bytes += row.value().into_waiting().scene.depths.size
   }
 
-  others == 0 or others + upload.scene.depths.size <= memory_limit / memory_shares
+  bytes
 }
 
 pub data Job { cell: Text, bin: Text, scene_number: SceneNumber }
 
+fn Waiting.job(self, take bin: Text) -> Job {
+  Job { cell: @cell, bin, scene_number: @scene.number }
+}
+
 // A job for each scene that has no ranking yet, oldest first.
 pub fn State.waiting_jobs(self) -> List<Job> {
-  var jobs = List<Job>()
-  for row in @bins.all_by(it => it.waiting_since) {
-    :waiting(waiting) = row.value() else panic("only waiting bins are in this index")
-    jobs.push(Job { cell: waiting.cell, bin: row.key(), scene_number: waiting.scene.number })
-  }
-
-  jobs
+  @bins.all_by(it => it.waiting_since).map(row => row.value().into_waiting().job(row.key()))
 }
 
 // One cell's part of `waiting_jobs`.
 pub fn State.waiting_jobs_of(self, cell: Str) -> List<Job> {
-  var jobs = List<(Moment, Job)>()
-  for row in @bins.all_with_key(it => it.waiting_for, cell) {
-    :waiting(waiting) = row.value() else panic("only waiting bins are in this index")
-    job = Job { cell, bin: row.key(), scene_number: waiting.scene.number }
-    jobs.push((waiting.received_at, job))
-  }
-
-  jobs.sort_by(((received_at, _)) => received_at)
-  jobs.map(((_, job)) => job)
+  var found = @bins
+    .all_with_key(it => it.waiting_for, cell)
+    .map(row => (row.key(), row.value().into_waiting()))
+  found.sort_by(((_, waiting)) => waiting.received_at)
+  found.map(((bin, waiting)) => waiting.job(bin))
 }
 
 // Returns none if the bin has moved on to a newer scene, or has its ranking already.
