@@ -8,6 +8,7 @@
 import error
 import runtime
 import serving
+import system
 import tasks
 import server/http { Order, Response }
 import server/rules
@@ -104,18 +105,23 @@ fn is_disk_error(failure: error.Error) -> Bool {
 
 pub locked port ToSave = work_queue.Queue<(BinId, SceneNumber), ()>
 
-// A request only needs one place.
-pub const queue_capacity = 1_000_000
+// Each upload waits for one number at a time, and the server limits how many uploads run at once.
+// So the queue needs no limit of its own.
+pub const queue_capacity = system.no_limit
 
 // Memory that has had no room for a number for this long is taken to stay full.
 const patience = 30s
 
 // Even so small a change may be stopped while a large scene is being saved, or be left waiting
-// behind one. So each try is short, and there are more until one works.
+// behind one. So each try is short, and a pause before the next lets that scene finish.
+const try_limit = 2s
+const pause = 100ms
+
+// The request may have been canceled by now, which would end any wait that isn't in `uncanceled`.
 fn ask_to_save(bin: BinId, number: SceneNumber) {
   give_up_at = Clock.monotonic() + patience
   while is_worth_saving(bin, number) {
-    tasks.uncanceled(2s, () => work_queue.call(ToSave, (bin, number))) catch e {
+    tasks.uncanceled(try_limit, () => work_queue.call(ToSave, (bin, number))) catch e {
       if is_disk_error(e)
           or e.cause is :full
           or is_about_to_stop()
@@ -123,7 +129,7 @@ fn ask_to_save(bin: BinId, number: SceneNumber) {
         return Log.line("couldn't record that scene {number} of bin {bin} was refused: {e}")
       }
 
-      _ = tasks.uncanceled(1s, () => tasks.sleep(100ms))
+      _ = tasks.uncanceled(forever, () => tasks.sleep(pause))  // The sleep is its own time limit.
     }
   }
 }
@@ -133,10 +139,17 @@ fn is_worth_saving(bin: BinId, number: SceneNumber) -> Bool {
   newest < number
 }
 
-// The store takes no new bin once 75% of the memory is in use. Waiting scenes will give theirs
+// The store takes no new bin once 75% of the memory is in use. This is a little under that, since
+// requests and jobs always need some too.
+const full_percent = 70
+
+const page_bytes = 4096  // `serving.lasts_past` counts in pages of this size.
+
+// Whether the long-lived memory would still be full without the waiting scenes. They'll give theirs
 // back, but bins never do, so a cell isn't kept waiting for that.
 fn is_memory_full_of_bins() -> Bool {
-  serving.lasts_past(70, pages: -database.state().waiting_bytes() / 4096)
+  waiting_pages = database.state().waiting_bytes() / page_bytes
+  serving.lasts_past(full_percent, pages: -waiting_pages)
 }
 
 // `run` is canceled about 8 seconds after SIGTERM, and there's then nobody to ask.

@@ -9,6 +9,7 @@
 import cores
 import error
 import runtime
+import system
 import tasks
 import server/rules
 import server/work_queue
@@ -22,8 +23,8 @@ pub locked port TurnQueue = work_queue.Queue<Turn, ()>
 pub locked port CellTurns = Turns { ask, arrive, forget_if_any_lost }
 pub locked port BinPlaces = Places { is_due, start_job, leave_line, forget_unless_waiting }
 
-// A cell only has one turn in the queue.
-pub const queue_capacity = 1_000_000
+// `CellTurns` holds each cell to one turn at a time, so the queue needs no limit of its own.
+pub const queue_capacity = system.no_limit
 
 // Runs until the server stops.
 pub fn feed_queue() {
