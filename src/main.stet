@@ -14,10 +14,10 @@ import server/http
 import server/saved_state
 import server/work_queue
 import ./bins
+import ./places { Places }
 import ./rankings { Ranking }
 import ./refusals
 import ./scenes { Scene }
-import ./places { Places }
 import ./state { database }
 import ./tokens
 import ./turns { Turns }

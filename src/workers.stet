@@ -13,9 +13,9 @@ import system
 import tasks
 import server/rules
 import server/work_queue
+import ./places { Places }
 import ./rankings { Ranking }
 import ./scenes { Scene }
-import ./places { Places }
 import ./state { Job, database }
 import ./turns { Turn, Turns }
 
