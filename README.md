@@ -1,16 +1,53 @@
 # Shared grasp scoring service
 
-Picking cells upload depth scenes of bins. Background workers, which the cells share fairly, rank the suction points in each. Controllers fetch a bin's ranking, or its items with one pick for each, and are told when it changes. A new scene withdraws the bin's old ranking, and a job for an older scene throws its result away.
+This HTTP service tells warehouse robots where to put a suction cup to lift an item out of a bin.
+
+A **cell** is a picking station, with a robot and a depth camera above its bins. Each time that it captures a bin, it uploads a **scene**: a grid of distances from the camera, with a number that rises with each capture. In the background, a **worker** runs a **job** that scores the scene's suction points from 0 to 1000, and stores the best of them as the bin's **ranking**. The cells take turns with the workers.
+
+A **controller** is the program that drives a cell's robot. It fetches a bin's ranking, or its items with one point to pick for each, and is told when they change. Items move when a cell picks, so a new scene withdraws the bin's old ranking at once, and a job for an older scene throws its result away.
 
 ## Running it
+
+Build the server, and start it with one cell, whose name is `cell-1`:
 
     stet build
     CELL_TOKENS=cell-1:[REDACTED] tmp/main
 
+In another terminal, upload scene 1 of bin A7. It has 64 × 48 pixels, and shows a box that's 10 cm tall on a floor that's 1 m from the camera. Each command follows a `$`, and its reply is below it.
+
+    $ auth='Authorization: Bearer [REDACTED]'
+    $ python3 -c 'import struct, sys; sys.stdout.buffer.write(b"".join(struct.pack("<e",
+        0.9 if 16 <= r <= 32 and 24 <= c <= 40 else 1.0) for r in range(48) for c in range(64)))' |
+        curl -X PUT -H "$auth" --data-binary @- '127.0.0.1:8080/bins/A7/scenes/1?width=64&height=48&margin=2&floor_mm=990'
+    {"bin":"A7","scene":1}
+
+Fetch the ranking. Its best points are on the box, and only the first two of its 117 are shown here.
+
+    $ curl -H "$auth" 127.0.0.1:8080/bins/A7/ranking
+    {"bin":"A7","scene":1,"status":"ranked","candidates":[{"row":24,"column":28,"score":906},{"row":24,"column":32,"score":906},…]}
+
+Fetch the items. The box is the only one, and its pick is at its center.
+
+    $ curl -H "$auth" 127.0.0.1:8080/bins/A7/items
+    {"bin":"A7","scene":1,"status":"ranked","items":[{"row":24,"column":32,"depth_um":899902,"score":906,"area":289}],"rest":{"floor":2351,"missing":0,"other":0}}
+
+Listen for changes to the bin, until you press Ctrl-C.
+
+    $ curl -N -H "$auth" 127.0.0.1:8080/bins/A7/events
+    : open
+    heartbeat: 15000
+
+    event: changed
+    data: 1
+
+## Settings
+
+These are environment variables.
+
 | Setting | Meaning | Default |
 |-|-|-|
 | `CELL_TOKENS` | Each cell's `name:token`, with commas between. The server doesn't start if a token has under 16 bytes. A controller uses its cell's token | Required |
-| `WORKERS` | How many scenes are scored at once | One for each core |
+| `WORKERS` | How many scenes are scored at once, from 1 to 1,024 | One for each core |
 | `STET_MEMORY` | The memory limit, such as `512M` | The container's or the machine's |
 | `DATA` | The folder for stored data | `data` |
 | `HOST`, `PORT` | Where it listens | `127.0.0.1`, `8080` |
@@ -51,7 +88,7 @@ A `ranked` bin with no items is empty if `other` and `missing` are about 0. Othe
 
 **`GET /bins/BIN/events`** is a stream of server-sent events. It sends `changed` at once, and again whenever the bin's number or status changes. Fetch the ranking or the items at each.
 
-`GET /healthz` is the only route that needs no token.
+Every route but `GET /healthz` needs a cell's token, as in the example.
 
 ## Refused scenes
 
@@ -71,9 +108,19 @@ So after a 5xx, or no reply, the cell should send the scene again, and its contr
 
 ## Taking turns
 
-Busy cells get equal turns with the workers, and each cell's bins wait in a line for those turns. **A bin keeps its place in line, whatever new scenes it gets, until it's ranked or has had two turns.** Then it goes to the back.
+Busy cells get equal turns with the workers, and each cell's bins wait in a line for those turns. **A bin keeps its place in line, whatever new scenes it gets, until it's ranked or has had two turns.** Then it goes to the back. A bin's job is **due** from when the bin joins the line, and again 10 seconds after the job starts, in case it failed.
 
 A turn scores the bin's newest scene. If another arrives meanwhile, the result is thrown away, and the second turn starts on a scene that's still fresh. So a cell that sends more than can be scored has some scenes skipped, but each bin whose captures are at least three jobs' time apart keeps getting rankings, so long as there are at most two busy cells for each worker. Past that, cells still get equal turns, and a bin whose captures fall into step with its cell's turns can miss many rounds.
+
+## Limits
+
+- **The largest scene has 16 MiB of depths, such as 4096 × 2048, and needs a memory limit of about 150M,** on top of what the bins take. At 128M it gets 507 even on an empty server, however often it's sent. Under 64M it gets 413, which leaves its bin's old points on offer.
+- **Bins are never forgotten,** and only the memory limits their number. A ranked one takes about 7 KB, and up to 3 KB more for its items.
+- **Tiny scenes can stay unranked once bins have filled the memory,** until the server is given more. Those of under about 3,000 pixels, or 4,500 if they have 64 items, are smaller than their rankings.
+- **Memory limits the streams of events.** Each cell may have 100 open, and another gets 429. But the whole server only holds three for each MiB of its memory limit, which is 384 at 128M. One more waits for up to 30 seconds, and then gets 503.
+- **Cells have to trust each other.** They share one set of bin ids, and any cell may upload or fetch any bin. A bin's highest number is never reset, so a cell that sends scene 9007199254740991 puts that bin out of use for good. Warehouses that mustn't see each other's bins each need their own server.
+- **A disk error leaves a bin's old points on offer.** The upload gets 503, though `/healthz` may still say 200. An upload that stalls and gets 408 leaves them too.
+- **A data file that's cut short after a crash opens without its last writes,** with only a line in the log. After a clean stop, the server refuses such a file.
 
 ## Scores
 
@@ -128,74 +175,22 @@ The option works with or without `floor_mm`. It's part of the scene, as the marg
 
 ## What's proved, and what's tested
 
-**Proved about the stored data,** given that the store library works as it says:
-- A bin is never forgotten, and never goes back to a lower number. Its ranking always has the highest number that was saved for it.
-- An accepted scene is never marked as refused, and no cell has more than 32 scenes waiting.
-- A finished job's ranking is kept if the bin is still waiting for that number, and is thrown away otherwise.
-- A scene with a higher number, or with the bin's refused one, is accepted unless it would be its cell's 33rd, or would take a cell that has others waiting past a tenth of the memory limit. Then it's always turned away. That goes by the store's total for the cell. One with a lower number is stale. One with an accepted scene's number is a repeat exactly when the two have the same hash.
-- Recording a refusal leaves the bin with just that number if it's the highest yet, and otherwise changes nothing. It never changes another bin.
-- A reply from the ranking route has all of the stored points, in their order. It has none if the scene is waiting or was refused, and its status says which.
-- A reply from the items route has the ranking's scene number, and all of the items and counts that were stored with it. If there are none, its status says why.
+What's proved holds for every input. What's only tested has been tried on chosen and random cases, many of them with simulated crashes, power losses and disk faults. The numbers are those of the rules in NOTES.md.
 
-The first two are also checked at each save.
+| Rule | Proved | Only tested |
+|-|-|-|
+| A bin shows its newest scene (1) | A bin is never forgotten or taken back to a lower number. A job's ranking and items are kept just when the bin is still waiting for that scene. A reply has all that's stored, in order, or a status that says why it's empty | A job scores its own bin's scene, and a route reads the bin that was asked for |
+| Stale and repeated scenes | The store calls a lower number stale, and an accepted number a repeat just when the two scenes have the same hash | Different scenes have different hashes, and the route's early 409 follows the same rule |
+| Refusals (1, 5) | Recording one leaves the bin with just that number if it's the highest yet, and otherwise changes nothing | It's recorded before the cell is told, even when memory is full |
+| Rankings (2, 3, 4) | A ranking is the best 256 tried points, in order, with none twice. None is on a missing depth or in the margin. Each score follows Scores, strays included, and is from 0 to 1000 | |
+| Items (3, 10, 11) | The items come from the ranking's scene. A pick is a tried point that scores above 0, and its whole cup is on one surface, which has no other pick. At most 64 are listed, in order. The areas and counts add up, though only because `other` is what's left | The best 64 are all found, with the right score, area and pick, and each count is right |
+| Filling (12) | Pixels are filled just as Filling holes says, and only if that's asked for. No measured depth changes, and a cup over a hole that isn't filled scores 0 | |
+| An accepted scene is ranked (5) | Scoring and finding items end without a panic, unless memory runs out | Jobs outlast crashes and are tried again if they fail. The largest scene is ranked even if there was only just room for it, but see Limits for tiny ones |
+| A full cell (8) | No cell has over 32 scenes waiting. The store turns a scene away just when its cell is full, going by its own count and total for the cell | That count and total are right, the total stays within the share, and the real memory limit is used |
+| Turns (6, 7) | A turn starts the cell's job that has been due longest, and its other bins keep their places. A bin goes to the back at its second turn | Cells get equal turns, and wait at most a round. A ranked bin leaves the line. Bins keep getting rankings under overload, which is tried with one or two cells |
+| Events (9) | | Controllers are told of each change |
+| Requests and settings | | Tokens, queries, JSON, the other limits, and opening data from older releases |
 
-**It isn't proved that a change gets saved.** When memory or disk is short, an upload may be turned away, and a ranking may have to wait. That a refusal is recorded before the cell is told is only tested.
+The proofs about stored data assume that the store library works as it says, and **it isn't proved that a change gets saved.** Those about scenes start from depths in micrometers. Turning a 16-bit float into micrometers is only tested, though on all 65,536 patterns.
 
-These are only tested too:
-- A job scores its own bin's scene, and a route reads the bin that was asked for.
-- Different scenes have different hashes.
-- Each waiting scene counts toward its own cell's 32, and adds its size to that cell's total.
-- The upload route is given the real memory limit, and its early answer to a stale scene follows the same rule.
-
-**Proved about scoring,** for every scene:
-- A ranking has the number of the scene that was scored, and is sorted by score, highest first, then by row and by column.
-- It holds the best 256 of the tried points in that order, or all of them if there are fewer. It has no other point, and none twice.
-- No candidate lies on a missing depth, even one that's filled, or inside the margin, and every score is from 0 to 1000.
-- Each score follows the rule under Scores. If it's above 0, every pixel under the cup has a measured or filled depth that's less than 10 mm from the point's.
-- If a point has N neighbors that count or are strays, N is at least 2, and only one is deeper than the point, its height is under 1000 / N, however deep that one is.
-- Scoring and finding items both end, and don't panic, unless memory runs out.
-
-**Proved about items,** for every scene:
-- The items come from the same scene as the ranking, and use that scene's floor. A scene without a floor has none.
-- Every pixel under a pick's cup is clear of the margin, has a depth, isn't floor, and is on the same surface as the pick. No two picks are on the same surface.
-- A pick is a tried point that scores above 0, and `depth_um` is the depth there.
-- At most 64 are listed, sorted by score, highest first, then by row and by column.
-- The listed areas and the three counts add up to the number of pixels that are clear of the margin. `other` is worked out as what's left, so this doesn't show that an area is right.
-
-It isn't proved that the best 64 items are all found, that each has the right score, area and pick, or that each count is right. Those are tested against a slow version, on random scenes.
-
-**Proved about filling holes,** for every scene:
-- Without `fill_holes=1`, no pixel is filled. With it, the rule under Filling holes decides which are filled, and with what depth.
-- Filling never changes a depth that the camera measured, and a filled depth is less than 5 mm from each of the four beside it.
-- A missing pixel that isn't filled makes every cup over it score 0.
-
-The speed of scenes without the option was only measured by hand.
-
-The proofs about scoring, items and filling start from depths in micrometers. Turning a 16-bit float into micrometers is only tested, though on all 65,536 patterns.
-
-**Proved about a cell's turn with a worker:** if any of its waiting scenes is due, the turn picks one that has been due longest, and the other bins keep their places. The bin that's picked keeps its place at its first turn, and goes to the back at its second. A scene is due from when its bin joined the line, and is due again 10 seconds after it's picked, in case the job failed. The rest is only tested: how ties go, that a ranked bin leaves the line, that the list of waiting scenes and their times are kept right, and that the cells take turns fairly.
-
-**Only tested:**
-- Reading requests and writing JSON, and refusing callers without a token.
-- Each bin shows its own newest scene's ranking and items, through random histories of uploads, refusals, crashes and power losses.
-- After a 429, a bin never shows an older scene, whatever fails and whichever uploads race with it.
-- The built server, with its memory full of ranked bins, marks a bin as refused for scenes from 8 KB to 16 MiB, sent alone or four at once. A disk that fills as a scene is written does the same in a simulation.
-- With up to eight cells competing for the built server's memory, every reply leaves its bin at that scene's number, whether or not the bin is new, and a late scene gets 409.
-- An upload has the same reply and effect with an `Idempotency-Key` header as without one.
-- Under overload, each bin whose captures are at least three jobs' time apart keeps getting rankings, even beside bins that are captured too fast to rank. That's tried with one or two cells, and up to four workers.
-- Scenes that were accepted under a higher memory limit are all ranked.
-- An upload with an unknown name in its query gets 400, which names it.
-- The server doesn't start with a token of under 16 bytes, and then neither shows it nor writes to its data.
-- Data from before `floor_mm` or `fill_holes` opens, its scenes don't have those options, and they can be sent again.
-- `fill_holes` is read from the query and kept through a crash, and any value but `0` or `1` gets 400.
-- A number can't be reused with another pixel, margin, cup radius, floor, `fill_holes` or shape.
-- An accepted scene gets its ranking through crashes, power losses, a full disk and failed jobs. A failed job is tried again however busy its cell is.
-- Other cells' backlogs don't hold up a cell's scene for more than a round. That's tried with up to four cells, one to four workers, slow and quick scenes, and a cell that keeps replacing its scene.
-- At 256M and 512M, a cell that keeps sending the largest scenes to 100 bins gets only 202 or 429, and another's 640 × 480 scenes are all ranked within 5 seconds.
-- Busy cells whose scenes take equally long get equal turns, however many scenes each sends.
-- Controllers are told of changes, and a cell is held to 100 streams.
-- A body over 16 MiB gets 413, and an upload gets 507 when the disk is full or bins have filled the memory.
-- Scoring takes at most 128 KB beyond the scene itself, and finding items at most half a byte more for each pixel. Filling holes adds nothing to those limits. The built server ranks the largest scene, with or without a floor, even when there was only just room to accept it.
-- The built server finds the items of the largest scene when it's one winding surface, eight million specks, 230,000 boxes or four million holes to fill.
-
-The longest of the tests of memory are in slow/busy_memory.stet, which `stet test --scripts` doesn't run.
+To check it all, run `stet prove --thorough` and `stet test --thorough --scripts`. The longest tests of memory are in slow/busy_memory.stet, which has to be run by hand.
